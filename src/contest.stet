@@ -8,3 +8,55 @@ pub type Count = Int where 0 <= it <= 10_000_000_000
 pub type Total = Int where it >= 0
 
 pub type Positive = Count where it >= 1
+
+pub type Percent = Decimal(2) where 0 <= it <= 100
+
+pub type Rule =
+  | plurality           // The leaders take the seats.
+  | majority(Majority)  // Leaders who meet a threshold take seats, and the rest go to a runoff.
+  | primary(Primary)    // Nobody is elected, and the leaders advance.
+
+pub data Majority {
+  percent: Percent = 50,
+  of: Base = :votes,
+  inclusive: Bool = false,  // whether exactly `percent` is enough
+  advance_per_seat: Positive = 2,
+}
+
+// What a threshold is a share of. `votes` is all candidates' votes, divided by the votes that one
+// ballot may cast. `ballots` includes the blank ones.
+pub type Base = votes | ballots
+
+pub data Primary { advance_per_seat: Positive = 2 }
+
+pub data Rules { seats: Positive, votes_per_ballot: Positive, rule: Rule }
+
+// Whether `votes` is enough for a candidate who places high enough to be elected in this round.
+pub fn Rules.is_enough(self, votes: Int, all_votes: i128, ballots: Int) -> Bool {
+  match @rule {
+    :plurality => true
+    :primary(_) => false
+    :majority(majority) => {
+      // Both sides are scaled to whole numbers, so that nothing is rounded.
+      base = match majority.of {
+        :votes => all_votes
+        :ballots => i128(ballots) * @votes_per_ballot
+      }
+
+      share = i128(votes) * @votes_per_ballot * 10_000
+      threshold = base * majority.percent.units
+      if majority.inclusive { share >= threshold } else { share > threshold }
+    }
+  }
+}
+
+// The lowest place that isn't eliminated, if `filled` seats are won in this round.
+pub fn Rules.last_surviving_place(self, filled: Int) -> i128 {
+  advance_per_seat = match @rule {
+    :plurality => 1
+    :majority(majority) => majority.advance_per_seat
+    :primary(primary) => primary.advance_per_seat
+  }
+
+  filled + i128(@seats - filled) * advance_per_seat
+}
