@@ -4,8 +4,8 @@
 // keeps totals far from overflowing.
 pub type Count = Int where 0 <= it <= 10_000_000_000
 
-// A sum of counts.
-pub type Total = Int where it >= 0
+// A sum of counts. It would take a hundred million of the largest to reach this limit.
+pub type Total = Int where 0 <= it <= 1_000_000_000_000_000_000
 
 pub type Positive = Count where it >= 1
 

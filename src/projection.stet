@@ -12,7 +12,7 @@ pub type Projection {
   pub readonly ballots: Total,      // counted so far
   pub readonly outstanding: Total,  // the most ballots that may still be counted
   pub readonly margin: Total,       // A gap of this many votes, or fewer, is as open as a tie.
-  all_votes: i128,
+  all_votes: Total,
 }
   claim @all_votes == @votes.sum()
 
@@ -23,8 +23,7 @@ pub fn Projection.new(
   outstanding: Total,
   margin: Total,
 ) -> Projection {
-  var all_votes = i128(0)
-  for total in votes { all_votes += total }
+  all_votes = votes.sum()
   Projection { rules, votes, ballots, outstanding, margin, all_votes }
 }
 
@@ -66,6 +65,9 @@ pub fn Projection.may_be_elected(self, rank: Size) -> Bool {
 }
 
 pub fn Projection.label(self, rank: Size) -> Label {
+  require rank < @votes.size
+  claim never panics
+
   worst = @worst_place(rank)
   if worst <= @rules.seats and @must_have_enough(@votes[rank]) { return :elected }
 

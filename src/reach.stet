@@ -28,6 +28,8 @@ pub fn most_reaching(
   ballots: Total,
   votes_per_ballot: Positive,
 ) -> Size {
+  claim never panics
+
   // That many of the leaders can be lifted to the target, and one more can't.
   claim result <= votes.size and can_lift(votes[..result], target, ballots, votes_per_ballot)
   claim result == votes.size or not can_lift(votes[..result + 1], target, ballots, votes_per_ballot)
@@ -38,7 +40,7 @@ pub fn most_reaching(
     invariant unspent == ballots * votes_per_ballot - shortfall(votes[..lifted], target)
     invariant can_lift(votes[..lifted], target, ballots, votes_per_ballot)
 
-    needed = max(target - total, 0)
+    needed = max(i128(target) - total, 0)
     if needed > ballots or needed > unspent { return lifted }
     unspent -= needed
   }
