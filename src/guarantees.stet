@@ -1,10 +1,10 @@
 // What a label promises about the finished count. The spec functions here say how an election is
 // decided once every ballot is in, and share no code with the projection that they judge.
-part lemmas/safety
+part lemmas/safety, lemmas/promptness
 
 import ./contest { Rules }
 import ./projection { Label, Projection }
-import ./reach { can_become, no_more_can_reach, ranked_in_pairs }
+import ./reach { can_become, most_reaching, no_more_can_reach, ranked_in_pairs, shortfall }
 
 // One way that the count could end.
 pub spec data Ending { votes: List<Int>, ballots: Int }
@@ -75,6 +75,24 @@ pub proof fn no_call_is_overturned(
   runoff_shrinks(now.rules, now.fewest_filled(), filled)
   runoff_shrinks(now.rules, filled, now.most_filled())
   runoff_shrinks(now.rules, filled, now.rules.seats)
+}
+
+// A candidate who isn't named a winner loses in one of two endings, if ties and all that's within
+// the margin go against them. So the call couldn't safely come any sooner.
+pub proof fn no_winner_is_kept_waiting(now: Projection, rank: Size) {
+  require rank < now.votes.size
+  claim now.label(rank) == :elected
+    or denies_seat(now, rank, rivals_catch_up(now, rank))
+    or denies_seat(now, rank, rivals_take_all(now, rank))
+
+  catching_up_is_worst_for_place(now, rank)
+  taking_all_is_worst_for_share(now, rank)
+}
+
+spec fn denies_seat(now: Projection, rank: Int, ending: Ending) -> Bool {
+  own = ending.votes.get(rank) else return false
+  place = ending.votes.count(total => total >= own - now.margin)
+  is_possible(now, ending) and outcome(now.rules, ending, rank, place, -now.margin) != :elected
 }
 
 // The harms that a false call would do, stated without the rules above.

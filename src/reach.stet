@@ -13,9 +13,11 @@ pub spec fn can_become(votes: [Int], final: [Int], ballots: Int, votes_per_ballo
 }
 
 // The votes that it takes to bring all of these candidates up to `target`.
-spec fn shortfall(votes: [Int], target: Int) -> Int { votes.sum(total => max(target - total, 0)) }
+pub spec fn shortfall(votes: [Int], target: Int) -> Int {
+  votes.sum(total => max(target - total, 0))
+}
 
-spec fn can_lift(votes: [Int], target: Int, ballots: Int, votes_per_ballot: Int) -> Bool {
+pub spec fn can_lift(votes: [Int], target: Int, ballots: Int, votes_per_ballot: Int) -> Bool {
   (every total in votes { target - total <= ballots })
     and shortfall(votes, target) <= ballots * votes_per_ballot
 }
