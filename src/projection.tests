@@ -1,4 +1,5 @@
 import ./contest { Majority, Positive, Primary, Rule }
+import ./model
 
 fn rules(rule: Rule, seats: Positive = 1) -> Rules {
   Rules { seats, votes_per_ballot: seats, rule }
@@ -73,4 +74,48 @@ test "an unopposed candidate wins a plurality with no votes, but not a majority"
   expect labels(plurality, [0], 100) == "elected"
   expect labels(majority, [0], 100) == "undecided"
   expect labels(majority, [1], 100) == "elected"
+}
+
+// Calls `visit` with every small count of two to four candidates, under every kind of contest.
+pub fn each_small_count(rule: Rule, visit: fn(Projection)) {
+  var counts = List<List<Total>>()
+  for a in 0..=6 {
+    for b in 0..=a {
+      counts.push([a, b])
+      for c in 0..=min(b, 3) {
+        counts.push([a, b, c])
+        for d in 0..=min(c, 1) { counts.push([a, b, c, d]) }
+      }
+    }
+  }
+
+  for votes in counts {
+    for (seats, votes_per_ballot) in [(1, 1), (2, 1), (2, 2), (3, 2)] {
+      ballots = max(votes[0], votes.sum().ceil_div(votes_per_ballot))
+      for (outstanding, margin) in [(0, 0), (0, 1), (1, 0), (2, 0), (2, 1), (3, 0)] {
+        visit(
+          Projection(Rules { seats, votes_per_ballot, rule }, votes, ballots, outstanding, margin)
+        )
+      }
+    }
+  }
+}
+
+test "labels match a model that casts every possible ballot" {
+  set_time_limit(120s)
+  each_small_count(each(model.sample_rules), now => {
+    start = model.Tally { votes: now.votes.map(total => Int(total)), ballots: now.ballots }
+    ends = model.endings(start, now.outstanding, now.rules.votes_per_ballot)
+    for rank in 0..now.votes.size {
+      (label, expected) = (now.label(rank), model.agreed_label(now.rules, ends, rank, now.margin))
+
+      // With several seats, the size of a runoff is bounded apart from the places in it, so these
+      // two labels may wait for more of the count.
+      may_wait = now.rules.seats > 1
+        and now.rules.rule is :majority(_)
+        and now.outstanding > 0
+        and expected is :advancing | :eliminated
+      expect label == expected or (may_wait and label == :undecided)
+    }
+  })
 }

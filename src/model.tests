@@ -1,0 +1,78 @@
+// A slow model for the tests. It casts the outstanding ballots one at a time in every possible way,
+// and runs the election to its end for each.
+import ./contest { Majority, Primary, Rule, Rules }
+import ./projection { Label }
+
+pub data Tally { votes: List<Int>, ballots: Int }
+
+pub const sample_rules: List<Rule> = [
+  :plurality,
+  :primary(Primary {}),
+  :majority(Majority {}),
+  :majority(Majority { of: :ballots }),
+  :majority(Majority { percent: 40, inclusive: true, advance_per_seat: 3 }),
+]
+
+pub fn endings(start: Tally, outstanding: Int, votes_per_ballot: Int) -> List<Tally> {
+  var found = Set.of([start])
+  for _ in 0..outstanding {
+    for tally in found.keys() {
+      // Each bit of `marks` says whether the ballot names one candidate.
+      for marks in 0..(1 << start.votes.size) {
+        cast = List.filled_by(start.votes.size, at => (marks >> at) & 1)
+        if cast.sum() > votes_per_ballot { continue }
+        votes = List.filled_by(cast.size, at => tally.votes[at] + cast[at])
+        found.add(Tally { votes, ballots: tally.ballots + 1 })
+      }
+    }
+  }
+
+  found.keys()
+}
+
+// The label that all of the endings agree on, or else undecided.
+pub fn agreed_label(rules: Rules, ends: [Tally], candidate: Int, margin: Int) -> Label {
+  var fates = List<Label>()
+  for end in ends {
+    for luck in [-1, 1] {
+      for error in [-margin, margin] {
+        fates.push_unique(fate(rules, end, candidate, luck * (2 * margin + 1), error))
+      }
+    }
+  }
+
+  if fates is [only] { only } else { :undecided }
+}
+
+// `half_votes` moves the candidate up or down the order, and is odd so that it breaks their ties.
+fn fate(rules: Rules, end: Tally, candidate: Int, half_votes: Int, error: Int) -> Label {
+  var order = List.filled_by(end.votes.size, at => at)
+  order.sort_by(at => -2 * end.votes[at] - if at == candidate { half_votes } else { 0 })
+  place = order.find(candidate) else panic("everyone is in the order")
+
+  match rules.rule {
+    :plurality => if place < rules.seats { :elected } else { :eliminated }
+    :primary(primary) => if place < rules.seats * primary.advance_per_seat {
+      :advancing
+    } else {
+      :eliminated
+    }
+    :majority(majority) => {
+      passing = order.filter(at => passes(majority, rules, end, end.votes[at] + error))
+      open_seats = max(rules.seats - passing.size, 0)
+      if place < rules.seats and passing.has(candidate) { return :elected }
+      runoff_end = rules.seats - open_seats + open_seats * majority.advance_per_seat
+      if place < runoff_end { :advancing } else { :eliminated }
+    }
+  }
+}
+
+fn passes(majority: Majority, rules: Rules, end: Tally, votes: Int) -> Bool {
+  (part, whole) = match majority.of {
+    :votes => (votes * rules.votes_per_ballot, end.votes.sum())
+    :ballots => (votes, end.ballots)
+  }
+
+  needed = majority.percent.to_int(:down) * whole
+  100 * part > needed or (majority.inclusive and 100 * part == needed)
+}
