@@ -60,3 +60,22 @@ pub fn Rules.last_surviving_place(self, filled: Int) -> i128 {
 
   filled + i128(@seats - filled) * advance_per_seat
 }
+
+pub type Names = List<Text>
+  where not it.is_empty(), "can't be empty",
+    Set.of(it).size == it.size, "can't have the same name twice"
+
+pub data Precinct { registered: Count? = none }
+
+pub data Contest {
+  seats: Positive,
+  votes_per_ballot: Positive? = none,  // one for each seat, unless this says otherwise
+  rule: Rule,
+  candidates: Names,
+  methods: Names,  // Each way of voting needs an estimate of its outstanding ballots.
+  precincts: Map<Text, Precinct>,
+}
+
+pub fn Contest.rules(self) -> Rules {
+  Rules { seats: @seats, votes_per_ballot: @votes_per_ballot else @seats, rule: @rule }
+}

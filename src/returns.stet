@@ -1,0 +1,129 @@
+// What has come in for one contest: each precinct's latest report, and the latest estimates.
+import ./contest { Contest, Count, Total }
+import ./latest { Latest }
+
+// All that a precinct has counted so far, and not what it has added since its last report.
+pub data Report { ballots: Count, votes: Map<Text, Count> }
+
+// How many ballots of one voting method are in no precinct's report yet.
+pub data Estimate { lower: Count, upper: Count }
+
+pub type Unknown = contest(Text) | precinct(Text) | method(Text)
+
+Unknown is Shown {
+  fn text(self) -> Text {
+    match self {
+      :contest(name) => "there's no contest \"{name}\""
+      :precinct(name) => "the contest has no precinct \"{name}\""
+      :method(name) => "the contest has no voting method \"{name}\""
+    }
+  }
+}
+
+pub type Returns {
+  pub readonly contest: Contest,
+  reports: Map<Text, Latest<Report>> = Map(),
+  estimates: Map<Text, Latest<Estimate>> = Map(),
+}
+
+pub fn Returns.new(take contest: Contest) -> Returns { Returns { contest } }
+
+pub fn Returns.report(self, precinct: Str) -> Latest<Report> {
+  @reports.get(precinct) else :missing
+}
+
+pub fn Returns.estimate(self, method: Str) -> Latest<Estimate> {
+  @estimates.get(method) else :missing
+}
+
+// A report that contradicts itself is kept all the same. Refusing it would leave the figures that
+// it was sent to correct in use.
+pub fn Returns.add_report(edit self, precinct: Str, revision: Count, take report: Report) {
+  claim fails == not (old @contest).precincts.has(precinct)
+  claim if fails { identical(self, old self) }
+  claim if succeeds {
+    identical(@report(precinct), (old self).report(precinct).after(revision, old report))
+  }
+
+  claim every other: Text {
+    other == precinct or identical(@report(other), (old self).report(other))
+  }
+
+  // A precinct's new votes take the place of its old ones, and are never added to them.
+  claim every candidate: Text {
+    @exact_votes(candidate) - votes_in(@report(precinct), candidate)
+      == (old self).exact_votes(candidate) - votes_in((old self).report(precinct), candidate)
+  }
+
+  if not @contest.precincts.has(precinct) { fail Unknown.precinct(precinct) }
+  @reports[precinct] = @report(precinct).after(revision, report)
+}
+
+pub fn Returns.add_estimate(edit self, method: Str, revision: Count, estimate: Estimate) {
+  claim fails == not (old @contest).methods.has(method)
+  claim if fails { identical(self, old self) }
+  claim if succeeds {
+    @estimate(method) == (old self).estimate(method).after(revision, estimate)
+  }
+
+  claim every other: Text {
+    other == method or @estimate(other) == (old self).estimate(other)
+  }
+
+  if not @contest.methods.has(method) { fail Unknown.method(method) }
+  @estimates[method] = @estimate(method).after(revision, estimate)
+}
+
+fn votes_in(latest: Latest<Report>, candidate: Str) -> Count {
+  :current(_, report) = latest else return 0
+  report.votes.get(candidate) else 0
+}
+
+pub spec fn Returns.exact_votes(self, candidate: Str) -> Int {
+  @reports.values().sum(latest => votes_in(latest, candidate))
+}
+
+pub fn Returns.votes(self, candidate: Str) -> Total {
+  claim result == @exact_votes(candidate)
+
+  var total = 0
+  for _, latest in @reports { total += votes_in(latest, candidate) }
+  total
+}
+
+pub fn Returns.ballots(self) -> Total {
+  var total = 0
+  for _, latest in @reports {
+    if latest is :current(_, report) { total += report.ballots }
+  }
+
+  total
+}
+
+pub fn Returns.precincts_reporting(self) -> Size {
+  @reports.count((_, latest) => latest is :current(_, _))
+}
+
+// The fewest and the most ballots still to be counted, over all of the voting methods.
+pub data Outstanding { lower: Total, upper: Total }
+
+// Returns none unless every method has an estimate, since an unknown number isn't zero.
+pub fn Returns.outstanding(self) -> Outstanding? {
+  claim (result is not none) == @contest.methods.all(method => @estimate(method) is :current(_, _))
+  claim if result is some(range) {
+    range.upper == @contest.methods.sum(method => if @estimate(method) is :current(_, each) {
+      each.upper
+    } else {
+      0
+    })
+  }
+
+  var lower = 0, upper = 0
+  for method in @contest.methods {
+    :current(_, estimate) = @estimate(method) else return none
+    lower += estimate.lower
+    upper += estimate.upper
+  }
+
+  Outstanding { lower, upper }
+}

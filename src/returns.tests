@@ -1,0 +1,39 @@
+import ./samples { counted, mayor, report }
+
+test "a correction replaces the earlier report, even if that one comes again" {
+  var returns = counted(mayor(), report(300, 200, 10), 0)
+  returns.add_report("South", 2, report(5, 6, 7))
+  returns.add_report("North", 2, report(30, 200, 10))
+  returns.add_report("North", 1, report(300, 200, 10))
+  expect (returns.votes("Ann"), returns.votes("Bo"), returns.ballots()) == (35, 206, 258)
+  expect returns.precincts_reporting() == 2
+}
+
+test "a report that lists the candidates in another order is the same report" {
+  var returns = counted(mayor(), report(3, 2, 1), 0)
+  votes: Map<Text, Count> = Map.of_pairs([("Cy", 1), ("Bo", 2), ("Ann", 3)])
+  returns.add_report("North", 1, Report { ballots: 6, votes })
+  expect returns.votes("Ann") == 3
+}
+
+test "a disputed precinct counts for nobody" {
+  var returns = counted(mayor(), report(3, 2, 1), 0)
+  returns.add_report("North", 1, report(2, 3, 1))
+  expect (returns.votes("Ann"), returns.ballots(), returns.precincts_reporting()) == (0, 0, 1)
+}
+
+test "outstanding ballots are unknown until every method has an estimate" {
+  var returns = Returns(mayor())
+  returns.add_estimate("mail", 1, Estimate { lower: 10, upper: 20 })
+  expect returns.outstanding() is none
+  returns.add_estimate("in person", 1, Estimate { lower: 1, upper: 2 })
+  expect returns.outstanding() == Outstanding { lower: 11, upper: 22 }
+  returns.add_estimate("mail", 2, Estimate { lower: 0, upper: 5 })
+  expect returns.outstanding() == Outstanding { lower: 1, upper: 7 }
+}
+
+test "a precinct or a method has to be the contest's" {
+  var returns = Returns(mayor())
+  expect returns.add_report("West", 1, report(1, 1, 1)) fails :precinct("West")
+  expect returns.add_estimate("fax", 1, Estimate { lower: 0, upper: 0 }) fails :method("fax")
+}
