@@ -79,3 +79,10 @@ pub data Contest {
 pub fn Contest.rules(self) -> Rules {
   Rules { seats: @seats, votes_per_ballot: @votes_per_ballot else @seats, rule: @rule }
 }
+
+// Returns none unless every precinct's registration is known.
+pub fn Contest.registered(self) -> Total? {
+  var total = 0
+  for _, precinct in @precincts { total += try precinct.registered }
+  total
+}

@@ -1,0 +1,83 @@
+import ./samples { counted, mayor, report }
+
+fn messages(returns: Returns) -> List<Text> { find(returns).map(hold => "{hold}") }
+
+fn north(take figures: Report) -> List<Text> { messages(counted(mayor(), figures, 0)) }
+
+test "returns that are just at each limit are consistent" {
+  expect north(report(1000, 0, 0)).is_empty()
+
+  var returns = counted(mayor(), report(1000, 0, 0), 0)
+  returns.add_estimate("mail", 2, Estimate { lower: 500, upper: 500 })
+  expect find(returns).is_empty()
+}
+
+test "a report can't have more votes than ballots, or more ballots than voters" {
+  expect north(Report { ..report(5, 5, 1), ballots: 10 })
+    == ["Precinct North has 11 votes, more than 10 ballots can hold."]
+  expect north(report(1000, 1, 0))
+    == ["Precinct North has 1,001 ballots and 1,000 registered voters."]
+}
+
+test "with two seats a ballot has two votes, but not for the same candidate" {
+  council = Contest { ..mayor(), seats: 2 }
+  expect find(counted(council, Report { ..report(10, 9, 1), ballots: 10 }, 0)).is_empty()
+  expect messages(counted(council, Report { ..report(11, 1, 1), ballots: 10 }, 0))
+    == ["Precinct North gives Ann 11 votes on 10 ballots."]
+}
+
+test "a report has to name the contest's candidates, and no others" {
+  expect north(Report { ballots: 9, votes: Map.of_pairs([("Ann", 3), ("Bob", 3), ("Cy", 3)]) })
+    == ["Precinct North leaves out Bo.", "Precinct North reports Bob, who isn't a candidate."]
+}
+
+test "a correction lifts a hold" {
+  var returns = counted(mayor(), report(1, 2, 3), 0)
+  returns.add_report("North", 1, report(3, 2, 1))
+  expect messages(returns) == ["Precinct North has different reports with revision 1."]
+  returns.add_report("North", 2, report(3, 2, 1))
+  expect find(returns).is_empty()
+}
+
+test "each method needs one estimate that makes sense" {
+  var returns = Returns(mayor())
+  returns.add_estimate("mail", 1, Estimate { lower: 6, upper: 5 })
+  expect messages(returns) == [
+    "The estimate for mail has a lower limit of 6, above its upper limit of 5.",
+    "The estimate for in person is missing.",
+  ]
+
+  returns.add_estimate("mail", 1, Estimate { lower: 5, upper: 5 })
+  expect messages(returns)[0] == "The estimate for mail has different figures with revision 1."
+}
+
+test "a precinct that hasn't reported needs some outstanding ballots" {
+  var returns = Returns(mayor())
+  returns.add_report("North", 1, report(3, 2, 1))
+  for method in ["mail", "in person"] {
+    returns.add_estimate(method, 1, Estimate { lower: 0, upper: 0 })
+  }
+
+  expect messages(returns)
+    == ["Precinct South hasn't reported, but no ballots are said to be outstanding."]
+  returns.add_estimate("in person", 2, Estimate { lower: 0, upper: 400 })
+  expect find(returns).is_empty()
+}
+
+test "the lower estimates have to fit the electorate, if its size is known" {
+  var contest = mayor()
+  is_known = each(true, false)
+  if not is_known { contest.precincts["South"] = Precinct {} }
+
+  var returns = counted(contest, report(1000, 0, 0), 9000)
+  expect find(returns).is_empty()
+  returns.add_estimate("mail", 2, Estimate { lower: 501, upper: 9000 })
+  expect messages(returns)
+    == if is_known {
+      [
+        "The count and the lower estimates come to 1,501 ballots, but the contest has 1,500 registered voters.",
+      ]
+    } else {
+      []
+    }
+}
