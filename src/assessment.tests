@@ -1,0 +1,97 @@
+import ./contest { Contest, Majority, Primary }
+import ./model
+import ./returns { Estimate, Report }
+import ./samples { counted, mayor, report }
+
+fn summary(returns: Returns, margins: Margins = Margins {}) -> Text {
+  assessment = assess(returns, margins)
+  labels = assessment.candidates.map(standing => "{standing.name} {standing.label.name}")
+  "{assessment.status.name}: {labels.join(", ")}"
+}
+
+test "candidates are ranked, labeled and bounded" {
+  returns = counted(mayor(), report(10, 300, 200), 99)
+  expect summary(returns) == "won: Bo elected, Cy eliminated, Ann eliminated"
+  expect assess(returns, Margins {}).candidates[2].finish
+    == Finish { most_votes: 109, best_place: 3, worst_place: 3 }
+}
+
+test "a correction can take a call back" {
+  var returns = counted(mayor(), report(300, 200, 10), 99)
+  returns.add_report("North", 2, report(290, 210, 10))
+  expect summary(returns) == "undecided: Ann undecided, Bo undecided, Cy eliminated"
+}
+
+test "a contradiction holds even a landslide" {
+  var returns = counted(mayor(), report(900, 2, 1), 0)
+  returns.add_report("South", 2, Report { ..report(1, 1, 1), ballots: 2 })
+  expect summary(returns) == "held: Ann undecided, Bo undecided, Cy undecided"
+  expect assess(returns, Margins {}).candidates.all(standing => standing.finish is none)
+}
+
+test "each margin can delay a call" {
+  returns = counted(mayor(), report(550, 350, 0), 100)
+  (enough, too_much) = each(
+    (Margins { extra_ballots: 99 }, Margins { extra_ballots: 100 }),
+    (Margins { extra_percent: 99 }, Margins { extra_percent: 99.01 }),
+    (Margins { lead_votes: 99 }, Margins { lead_votes: 100 }),
+    (Margins { lead_percent: 9.9 }, Margins { lead_percent: 9.91 }),
+  )
+  expect assess(returns, enough).status == :won
+  expect assess(returns, too_much).status == :undecided
+}
+
+test "a runoff can be certain before its field is" {
+  majority = mayor(:majority(Majority {}))
+  expect summary(counted(majority, report(40, 31, 29), 21))
+    == "undecided: Ann undecided, Bo undecided, Cy undecided"
+  expect summary(counted(majority, report(40, 31, 29), 2))
+    == "runoff_certain: Ann advancing, Bo undecided, Cy undecided"
+  expect summary(counted(majority, report(40, 31, 29), 1))
+    == "field_set: Ann advancing, Bo advancing, Cy eliminated"
+  expect assess(counted(mayor(:primary(Primary {})), report(40, 31, 29), 2), Margins {}).status
+    == :undecided
+}
+
+test "with more seats than candidates, everyone wins" {
+  expect summary(counted(Contest { ..mayor(), seats: 4 }, report(0, 0, 0), 50))
+    == "won: Ann elected, Bo elected, Cy elected"
+}
+
+type Few = Int where 0 <= it <= 6
+type Pair = Int where 0 <= it <= 2
+
+data Figures { ann: Few, bo: Few, cy: Few, blank: Pair }
+
+fn Figures.report(self) -> Report {
+  Report { ..report(@ann, @bo, @cy), ballots: @ann + @bo + @cy + @blank }
+}
+
+test "a single seat is labeled as the model says, whenever the corrected report arrives" (
+  first: Figures,
+  north: Figures,
+  south: Figures,
+  is_first_late: Bool,
+  mail: Pair,
+  in_person: Pair,
+  margin: Pair,
+) {
+  contest = mayor(each(model.sample_rules))
+  var returns = Returns(contest)
+  if not is_first_late { returns.add_report("North", 1, first.report()) }
+  returns.add_report("North", 2, north.report())
+  if is_first_late { returns.add_report("North", 1, first.report()) }
+  returns.add_report("South", 1, south.report())
+  returns.add_estimate("mail", 1, Estimate { lower: 0, upper: mail })
+  returns.add_estimate("in person", 1, Estimate { lower: 0, upper: in_person })
+
+  votes: List<Int> = [north.ann + south.ann, north.bo + south.bo, north.cy + south.cy]
+  start = model.Tally { votes, ballots: votes.sum() + north.blank + south.blank }
+  ends = model.endings(start, mail + in_person, 1)
+  standings = assess(returns, Margins { lead_votes: margin }).candidates
+  for at, name in contest.candidates {
+    standing = standings.first_where(each => each.name == name) else panic("everyone is listed")
+    expect standing.votes == votes[at]
+    expect standing.label == model.agreed_label(contest.rules(), ends, at, margin)
+  }
+}
