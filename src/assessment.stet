@@ -2,6 +2,7 @@
 import ./contest { Total }
 import ./holds { Hold }
 import ./margins { Margins }
+import ./obstacles { Obstacle }
 import ./projection { Label, Projection }
 import ./returns { Outstanding, Returns }
 
@@ -30,7 +31,13 @@ pub data Allowance {
   margin: Total,       // the largest gap that's too close to call
 }
 
-pub data Standing { name: Text, votes: Total, label: Label = :undecided, finish: Finish? = none }
+pub data Standing {
+  name: Text,
+  votes: Total,
+  label: Label = :undecided,
+  finish: Finish? = none,
+  obstacles: List<Obstacle> = [],
+}
 
 // The places count any gap within the margin as one that could go either way.
 pub data Finish { most_votes: Total, best_place: Int, worst_place: Int }
@@ -66,8 +73,10 @@ pub fn assess(received: Returns, margins: Margins) -> Assessment {
   votes = assessment.candidates.map(standing => standing.votes)
   now = Projection(received.contest.rules(), votes, assessment.ballots, outstanding, margin)
 
+  names = assessment.candidates.map(standing => standing.name)
   for rank, edit standing in assessment.candidates {
     standing.label = now.label(rank)
+    standing.obstacles = obstacles.find(now, names, rank)
     standing.finish = Finish {
       most_votes: standing.votes + outstanding,
       best_place: now.best_place(rank),

@@ -1,5 +1,6 @@
 import ./contest { Contest, Majority, Primary }
 import ./model
+import ./obstacles { OpenPlace }
 import ./returns { Estimate, Report }
 import ./samples { counted, mayor, report }
 
@@ -20,6 +21,8 @@ test "a correction can take a call back" {
   var returns = counted(mayor(), report(300, 200, 10), 99)
   returns.add_report("North", 2, report(290, 210, 10))
   expect summary(returns) == "undecided: Ann undecided, Bo undecided, Cy eliminated"
+  expect assess(returns, Margins {}).candidates[1].obstacles
+    == [:open_place(OpenPlace { place: 1, rival: "Ann", lead: -80, doubt: :reversal })]
 }
 
 test "a contradiction holds even a landslide" {

@@ -1,7 +1,7 @@
 // A slow model for the tests. It casts the outstanding ballots one at a time in every possible way,
 // and runs the election to its end for each.
-import ./contest { Majority, Primary, Rule, Rules }
-import ./projection { Label }
+import ./contest { Majority, Primary, Rule, Rules, Total }
+import ./projection { Label, Projection }
 
 pub data Tally { votes: List<Int>, ballots: Int }
 
@@ -75,4 +75,29 @@ fn passes(majority: Majority, rules: Rules, end: Tally, votes: Int) -> Bool {
 
   needed = majority.percent.to_int(:down) * whole
   100 * part > needed or (majority.inclusive and 100 * part == needed)
+}
+
+// Calls `visit` with every small count of two to four candidates, under every kind of contest.
+pub fn each_small_count(rule: Rule, visit: fn(Projection)) {
+  var counts = List<List<Total>>()
+  for a in 0..=6 {
+    for b in 0..=a {
+      counts.push([a, b])
+      for c in 0..=min(b, 3) {
+        counts.push([a, b, c])
+        for d in 0..=min(c, 1) { counts.push([a, b, c, d]) }
+      }
+    }
+  }
+
+  for votes in counts {
+    for (seats, votes_per_ballot) in [(1, 1), (2, 1), (2, 2), (3, 2)] {
+      ballots = max(votes[0], votes.sum().ceil_div(votes_per_ballot))
+      for (outstanding, margin) in [(0, 0), (0, 1), (1, 0), (2, 0), (2, 1), (3, 0)] {
+        visit(
+          Projection(Rules { seats, votes_per_ballot, rule }, votes, ballots, outstanding, margin)
+        )
+      }
+    }
+  }
 }

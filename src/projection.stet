@@ -12,7 +12,7 @@ pub type Projection {
   pub readonly ballots: Total,      // counted so far
   pub readonly outstanding: Total,  // the most ballots that may still be counted
   pub readonly margin: Total,       // A gap of this many votes, or fewer, is as open as a tie.
-  all_votes: Total,
+  pub readonly all_votes: Total,
 }
   claim @all_votes == @votes.sum()
 

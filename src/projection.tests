@@ -76,34 +76,9 @@ test "an unopposed candidate wins a plurality with no votes, but not a majority"
   expect labels(majority, [1], 100) == "elected"
 }
 
-// Calls `visit` with every small count of two to four candidates, under every kind of contest.
-pub fn each_small_count(rule: Rule, visit: fn(Projection)) {
-  var counts = List<List<Total>>()
-  for a in 0..=6 {
-    for b in 0..=a {
-      counts.push([a, b])
-      for c in 0..=min(b, 3) {
-        counts.push([a, b, c])
-        for d in 0..=min(c, 1) { counts.push([a, b, c, d]) }
-      }
-    }
-  }
-
-  for votes in counts {
-    for (seats, votes_per_ballot) in [(1, 1), (2, 1), (2, 2), (3, 2)] {
-      ballots = max(votes[0], votes.sum().ceil_div(votes_per_ballot))
-      for (outstanding, margin) in [(0, 0), (0, 1), (1, 0), (2, 0), (2, 1), (3, 0)] {
-        visit(
-          Projection(Rules { seats, votes_per_ballot, rule }, votes, ballots, outstanding, margin)
-        )
-      }
-    }
-  }
-}
-
 test "labels match a model that casts every possible ballot" {
   set_time_limit(120s)
-  each_small_count(each(model.sample_rules), now => {
+  model.each_small_count(each(model.sample_rules), now => {
     start = model.Tally { votes: now.votes.map(total => Int(total)), ballots: now.ballots }
     ends = model.endings(start, now.outstanding, now.rules.votes_per_ballot)
     for rank in 0..now.votes.size {
