@@ -1,4 +1,5 @@
 // What a contest is: its seats, and the rule that fills them.
+import json { Json }
 
 // A number of votes, ballots or voters as it comes in. The limit is more than there are people, and
 // keeps totals far from overflowing.
@@ -15,6 +16,8 @@ pub type Rule =
   | plurality           // The leaders take the seats.
   | majority(Majority)  // Leaders who meet a threshold take seats, and the rest go to a runoff.
   | primary(Primary)    // Nobody is elected, and the leaders advance.
+
+pub Rule is Json { tag = :member("type") }
 
 pub data Majority {
   percent: Percent = 50,
