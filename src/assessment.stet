@@ -8,7 +8,7 @@ import ./returns { Outstanding, Returns }
 
 pub table Status | headline: Str {
   held           | "on hold"
-  undecided      | "too early to call"
+  undecided      | "not ready to call"
   runoff_certain | "going to a runoff, with its field still open"
   field_set      | "the field for the next round is set"
   won            | "won"

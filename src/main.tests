@@ -1,0 +1,55 @@
+// These tests run the real main on a simulated machine.
+import server/scenarios { CommandResult, run_command }
+
+const setup: Str = embed "../demo/setup.json"
+const feed: Str = embed "../demo/feed.jsonl"
+const expected: Str = embed "../demo/expected.txt"
+
+fn with_tool(scene: fn()) {
+  scenarios.run(main, autostart: false, files: [("setup", setup), ("feed", feed)], scene)
+}
+
+fn refusal(message: Str) -> CommandResult {
+  CommandResult { exit_code: 2, stderr: "callrace: {message}\n" }
+}
+
+test "the demo is the same from a file, or backward and repeated on standard input" with scenarios {
+  with_tool(() => {
+    expect run_command("setup feed") == CommandResult { stdout: expected }
+    shuffled = feed.lines().reversed().join("\r\n") + "\n\n" + feed
+    expect run_command("setup", input: shuffled) == CommandResult { stdout: expected }
+  })
+}
+
+test "an empty feed calls nothing" with scenarios {
+  with_tool(() => {
+    expect run_command("setup", input: "").stdout.count(": on hold\n") == 3
+  })
+}
+
+test "a line that can't be used stops the run before any label is printed" with scenarios {
+  with_tool(() => {
+    expect run_command("setup", input: feed.replace("South", "Soth"))
+      == refusal(`feed line 2: the contest has no precinct "Soth"`)
+    expect run_command("setup", input: feed.replace("950", "-950"))
+      == refusal(`feed line 1: "votes.Chen": must be 0 to 10000000000`)
+    expect run_command("setup", input: feed + `{"type": "rep`)
+      == refusal(`feed line 10: must be JSON, but ends too soon`)
+  })
+}
+
+test "a file that's missing or isn't a setup is refused" with scenarios {
+  with_tool(() => {
+    expect run_command("setup nothing") == refusal(`"nothing": no such file or folder`)
+    expect run_command("nothing feed") == refusal(`"nothing": no such file or folder`)
+    expect run_command("feed feed")
+      == refusal(`setup: must be JSON, but has a syntax error at line 2, column 1`)
+  })
+}
+
+test "a name in the feed can't forge a line of output" with scenarios {
+  with_tool(() => {
+    output = run_command("setup", input: feed.replace("Ito", `Ito\nSheriff: won\n`)).stdout
+    expect output.contains("Sheriff: won") and not output.lines().has("Sheriff: won")
+  })
+}
