@@ -1,4 +1,4 @@
-// callrace SETUP [FEED]
+// callrace [--json] SETUP [FEED]
 //
 // Exits with 2 if any input can't be used, and with 3 if output was lost.
 import cli
@@ -11,7 +11,11 @@ import ./returns { Unknown }
 
 // Labels each candidate in the contests of SETUP, by the reports and estimates in FEED, or on
 // standard input if there's no FEED.
-data Options { setup: cli.File, feed: cli.File? }
+data Options {
+  setup: cli.File,
+  feed: cli.File?,
+  json: Bool,  // print JSON instead of tables
+}
 
 Options is cli.Cli { setup as "SETUP", feed as "FEED" }
 
@@ -46,7 +50,8 @@ fn read_feed(edit election: Desk, feed: cli.File?) {
 fn run(options: Options) -> Text {
   var election = open_desk(options.setup)
   read_feed(edit election, options.feed)
-  render.as_text(election.assess_all())
+  assessments = election.assess_all()
+  if options.json { render.as_json(assessments) } else { render.as_text(assessments) }
 }
 
 fn main() -> u8 {

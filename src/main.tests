@@ -1,4 +1,5 @@
 // These tests run the real main on a simulated machine.
+import json
 import server/scenarios { CommandResult, run_command }
 
 const setup: Str = embed "../demo/setup.json"
@@ -51,5 +52,22 @@ test "a name in the feed can't forge a line of output" with scenarios {
   with_tool(() => {
     output = run_command("setup", input: feed.replace("Ito", `Ito\nSheriff: won\n`)).stdout
     expect output.contains("Sheriff: won") and not output.lines().has("Sheriff: won")
+  })
+}
+
+test "--json has the labels, the bounds and the reasons" with scenarios {
+  with_tool(() => {
+    contests = json.parse(run_command("--json setup feed").stdout)
+    expect contests.at("Mayor").at("allowance").json()
+      == `{"estimate":{"lower":300,"upper":500},"outstanding":550,"margin":53}`
+    expect contests.at("Mayor").at("candidates").item(1).json()
+      == `{"name":"Brooks","label":"undecided","votes":3500,`
+        + `"finish":{"most_votes":4050,"best_place":2,"worst_place":2},`
+        + `"obstacles":["Alvarez could still win outright."]}`
+    expect contests.at("Sheriff").json()
+      == `{"status":"held","ballots":4000,"precincts_reporting":1,"precincts":1,`
+        + `"holds":["Precinct South has 4,500 votes, more than 4,000 ballots can hold."],`
+        + `"candidates":[{"name":"Hale","label":"undecided","votes":3100,"obstacles":[]},`
+        + `{"name":"Ito","label":"undecided","votes":1400,"obstacles":[]}]}`
   })
 }

@@ -1,7 +1,9 @@
-// Writes assessments for people to read.
+// Writes assessments as text for people, or as JSON for a map.
+import json { Json }
 import printf
 import unicode
-import ./assessment { Allowance, Assessment, Standing }
+import ./assessment { Allowance, Assessment, Finish, Standing, Status }
+import ./projection { Label }
 
 pub fn as_text(assessments: Map<Text, Assessment>) -> Text {
   assessments.map((name, assessment) => contest_text(name, assessment)).join("\n")
@@ -51,3 +53,39 @@ fn span(low: Int, high: Int) -> Text {
 
 // Names come from the feed, and a line break in one could forge a call.
 fn line(text: Str) -> Text { printf.replace_control_chars(text) + "\n" }
+
+// These are an Assessment and a Standing, with each hold and obstacle as a sentence.
+data ContestJson is Json {
+  status: Status,
+  ballots: Int,
+  precincts_reporting: Int,
+  precincts: Int,
+  allowance: Allowance?,
+  holds: List<Text>,
+  candidates: List<CandidateJson>,
+}
+
+data CandidateJson { name: Text, label: Label, votes: Int, finish: Finish?, obstacles: List<Text> }
+
+pub fn as_json(assessments: Map<Text, Assessment>) -> Text {
+  var contests = Map<Text, ContestJson>()
+  for name, assessment in assessments { contests[name] = contest_json(assessment) }
+  json.encode(contests) + "\n"
+}
+
+fn contest_json(assessment: Assessment) -> ContestJson {
+  ContestJson {
+    status: assessment.status,
+    ballots: assessment.ballots,
+    precincts_reporting: assessment.precincts_reporting,
+    precincts: assessment.precincts,
+    allowance: assessment.allowance,
+    holds: assessment.holds.map(hold => "{hold}"),
+    candidates: assessment.candidates.map(candidate_json),
+  }
+}
+
+fn candidate_json(standing: Standing) -> CandidateJson {
+  Standing { name, label, votes, finish, obstacles } = standing
+  CandidateJson { name, label, votes, finish, obstacles: obstacles.map(obstacle => "{obstacle}") }
+}
