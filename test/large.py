@@ -1,0 +1,58 @@
+#!/usr/bin/env python3
+"""Runs the built program on a national election, a very long ballot and the largest counts."""
+import json
+import os
+import subprocess
+
+
+def contest(candidates, precincts, seats=1, rule="plurality"):
+    return {"seats": seats, "rule": {"type": rule}, "candidates": candidates, "methods": ["mail"],
+            "precincts": {name: {} for name in precincts}}
+
+
+def report(precinct, revision, ballots, votes):
+    return {"type": "report", "contest": "race", "precinct": precinct, "revision": revision,
+            "ballots": ballots, "votes": votes}
+
+
+def assess(race, reports, upper):
+    estimate = {"type": "estimate", "contest": "race", "method": "mail", "revision": 1,
+                "lower": 0, "upper": upper}
+    with open("setup.json", "w") as setup:
+        json.dump({"margins": {}, "contests": {"race": race}}, setup)
+    feed = "".join(json.dumps(update) + "\n" for update in reports + [estimate])
+    run = subprocess.run([os.environ["PROGRAM"], "--json", "setup.json"], input=feed.encode(),
+                         stdout=subprocess.PIPE, check=True, timeout=120)
+    return json.loads(run.stdout)["race"]
+
+
+def test_every_precinct_of_a_nation_is_corrected():
+    precincts = [f"p{n}" for n in range(200_000)]
+    reports = [report(name, 1, 900, {"a": 1, "b": 800, "c": 9}) for name in precincts]
+    reports += [report(name, 2, 900, {"a": 401, "b": 400, "c": 9}) for name in precincts]
+    result = assess(contest(["a", "b", "c"], precincts), reports, upper=199_999)
+    assert [(c["name"], c["votes"], c["label"]) for c in result["candidates"]] == [
+        ("a", 80_200_000, "elected"), ("b", 80_000_000, "eliminated"), ("c", 1_800_000, "eliminated")]
+
+
+def test_a_very_long_ballot_is_explained():
+    votes = {f"c{n}": n for n in range(2000)}
+    race = contest(list(votes), ["p"], seats=100, rule="majority")
+    result = assess(race, [report("p", 1, 30_000, votes)], upper=100_000)
+    assert len(result["candidates"]) == 2000
+    assert all(c["label"] == "undecided" and c["obstacles"] for c in result["candidates"])
+
+
+def test_the_largest_counts_are_exact():
+    most = 10_000_000_000
+    precincts = [f"p{n}" for n in range(1000)]
+    reports = [report(name, most, most, {"a": most, "b": most - 1}) for name in precincts]
+    race = contest(["a", "b"], precincts, rule="majority") | {"votes_per_ballot": most}
+    for upper, label in [(999, "elected"), (1000, "undecided"), (most, "undecided")]:
+        leader = assess(race, reports, upper)["candidates"][0]
+        assert (leader["votes"], leader["label"]) == (1000 * most, label)
+
+
+test_every_precinct_of_a_nation_is_corrected()
+test_a_very_long_ballot_is_explained()
+test_the_largest_counts_are_exact()
