@@ -19,6 +19,24 @@ pub type ReportFault =
 pub type EstimateFault = missing | disputed(revision: Count) | lower_above_upper(Estimate)
 
 pub fn find(returns: Returns) -> List<Hold> {
+  // Returns that pass have a usable estimate for each method, and a possible report, or none yet,
+  // for each precinct.
+  claim if result.is_empty() {
+    every method in returns.contest.methods {
+      returns.estimate(method) is :current(_, estimate) and estimate.lower <= estimate.upper
+    }
+  }
+
+  claim if result.is_empty() {
+    every name, precinct in returns.contest.precincts {
+      match returns.report(name) {
+        :missing => true
+        :disputed(_) => false
+        :current(_, report) => is_possible(returns.contest, precinct, report)
+      }
+    }
+  }
+
   var holds = List<Hold>()
   for method in returns.contest.methods {
     if estimate_fault(returns, method) is some(fault) { holds.push(:method(method, fault)) }
@@ -45,6 +63,16 @@ pub fn find(returns: Returns) -> List<Hold> {
   holds
 }
 
+spec fn is_possible(contest: Contest, precinct: Precinct, report: Report) -> Bool {
+  (every name in contest.candidates { report.votes.has(name) })
+    and (every name, votes in report.votes {
+      contest.candidates.has(name) and votes <= report.ballots
+    })
+    and report.votes.values().sum()
+      <= report.ballots * (contest.votes_per_ballot else contest.seats)
+    and report.ballots <= (precinct.registered else report.ballots)
+}
+
 fn estimate_fault(returns: Returns, method: Str) -> EstimateFault? {
   match returns.estimate(method) {
     :missing => :missing
@@ -58,21 +86,30 @@ fn estimate_fault(returns: Returns, method: Str) -> EstimateFault? {
 }
 
 fn report_faults(contest: Contest, precinct: Precinct, report: Report) -> List<ReportFault> {
+  claim result.is_empty() == is_possible(contest, precinct, report)
+
   var faults = List<ReportFault>()
-  for candidate in contest.candidates {
+  for at, candidate in contest.candidates {
+    invariant faults.is_empty() == contest.candidates[..at].all(name => report.votes.has(name))
+
     if not report.votes.has(candidate) { faults.push(:missing_candidate(candidate)) }
   }
 
   listed = Set.of(contest.candidates)
-  var all_votes = 0
   for candidate, votes in report.votes {
-    all_votes += votes
+    invariant faults.is_empty()
+      == (contest.candidates.all(name => report.votes.has(name))
+        and every name, count in report.votes {
+          _rest.has(name) or (listed.has(name) and count <= report.ballots)
+        })
+
     if not listed.has(candidate) { faults.push(:unknown_candidate(candidate)) }
     if votes > report.ballots {
       faults.push(:candidate_above_ballots(candidate, votes, report.ballots))
     }
   }
 
+  all_votes = report.votes.values().sum()
   if all_votes > i128(report.ballots) * contest.rules().votes_per_ballot {
     faults.push(:votes_above_ballots(all_votes, report.ballots))
   }
