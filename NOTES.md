@@ -19,3 +19,22 @@
 5. No call is made within the newsroom's safety margins.
 6. A winner is named as soon as those rules allow.
 7. Every undecided candidate comes with a reason.
+
+## Other rules
+- Any outstanding ballot may be blank, so the lower estimates never bring a call forward. They're
+  only shown, and checked for contradictions.
+- `extra_ballots` and the lead margins still apply when the count is complete, so a race that ends
+  within them stays undecided.
+- Only listed candidates are rivals. With no more candidates than seats, a plurality elects them all
+  as soon as the estimates are in, even with no votes.
+- A candidate who is sure of either a seat or the runoff, but not of which, is undecided.
+- A candidate who misses the threshold is advancing even if nobody is left to oppose them.
+- A report that contradicts itself still replaces the earlier one, and its votes show in the totals of
+  the held contest. A precinct with two different reports of one revision counts for nobody.
+- A precinct with no voters has to send a report of zeros.
+- An unreadable line, or one that names an unknown contest, precinct or method, stops the command
+  before it prints anything. Blank lines are skipped. The library refuses such an update, and changes
+  nothing.
+- Names are compared exactly. An unknown or repeated JSON field is refused.
+- A count or a revision is a whole number from 0 to 10 billion.
+- Candidates with equal votes are listed in the order of the setup.
