@@ -4,7 +4,7 @@ part lemmas/safety, lemmas/promptness
 
 import ./contest { Rules }
 import ./projection { Label, Projection }
-import ./reach { can_become, most_reaching, no_more_can_reach, ranked_in_pairs, shortfall }
+import ./reach { can_become, most_reaching, no_more_can_reach, shortfall }
 
 // One way that the count could end.
 pub spec data Ending { votes: List<Int>, ballots: Int }
@@ -105,7 +105,6 @@ pub proof fn a_winner_is_never_caught(now: Projection, rank: Size, ending: Endin
   spec close_or_ahead = ending.votes.count(total => total >= ending.votes[rank] - now.margin)
   claim if now.label(rank) == :elected { close_or_ahead <= now.rules.seats }
 
-  tie_breaks_exist(ending, rank, now.margin)
   places_are_bounded(now, rank, ending, close_or_ahead)
 }
 
@@ -113,15 +112,6 @@ pub proof fn a_winner_is_never_caught(now: Projection, rank: Size, ending: Endin
 pub proof fn winners_fit_the_seats(now: Projection, rank: Size) {
   require rank < now.votes.size
   claim if now.label(rank) == :elected { rank < now.rules.seats }
-
-  a_winner_is_never_caught(now, rank, Ending { votes: now.votes, ballots: now.ballots })
-  ranked_in_pairs(now.votes)
-  prove now.votes[..rank + 1].count(total => total >= now.votes[rank] - now.margin) == rank + 1
-  count_join(
-    now.votes[..rank + 1],
-    now.votes[rank + 1..],
-    total => total >= now.votes[rank] - now.margin,
-  )
 }
 
 // If a tie could leave a candidate's fate to the drawing of lots, they're undecided.
@@ -135,7 +125,6 @@ pub proof fn a_deciding_tie_is_undecided(now: Projection, rank: Size, ending: En
     now.label(rank) == :undecided
   }
 
-  tie_breaks_exist(ending, rank, now.margin)
   no_call_is_overturned(now, rank, ending, lucky, 0)
   no_call_is_overturned(now, rank, ending, unlucky, 0)
 }

@@ -40,7 +40,6 @@ pub fn most_reaching(
   var unspent = i128(ballots) * votes_per_ballot
   for lifted, total in votes {
     invariant unspent == ballots * votes_per_ballot - shortfall(votes[..lifted], target)
-    invariant can_lift(votes[..lifted], target, ballots, votes_per_ballot)
 
     needed = max(i128(target) - total, 0)
     if needed > ballots or needed > unspent { return lifted }
@@ -64,18 +63,12 @@ pub proof fn no_more_can_reach(
 
   lifted = most_reaching(votes, target, ballots, votes_per_ballot)
   if lifted < votes.size {
-    ranked_in_pairs(votes)
+    // Either the next candidate is out of reach alone, or the ballots run out before them.
     price = target - votes[lifted]
     if price > ballots {
       prove every i in lifted..votes.size { final[i] < target }
-      prove final[lifted..].count(total => total >= target) == 0
-      count_join(final[..lifted], final[lifted..], total => total >= target)
     } else {
-      prove shortfall(votes[..lifted + 1], target)
-        == shortfall(votes[..lifted], target) + max(price, 0)
-      prove price > 0
       cost_of_reaching(votes, final, target, lifted, votes.size)
-      scaling_keeps_order(lifted, final.count(total => total >= target), price)
     }
   }
 }
@@ -94,10 +87,4 @@ proof fn cost_of_reaching(votes: [Int], final: [Int], target: Int, lifted: Int, 
       + (final[..n].count(total => total >= target) - min(n, lifted)) * (target - votes[lifted])
 
   if n > 0 { cost_of_reaching(votes, final, target, lifted, n - 1) }
-}
-
-pub proof fn ranked_in_pairs(votes: Ranked) {
-  claim every i in 0..votes.size {
-    every j in i..votes.size { votes[i] >= votes[j] }
-  }
 }

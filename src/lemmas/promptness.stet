@@ -24,7 +24,6 @@ proof fn catching_up_is_worst_for_place(now: Projection, rank: Size) {
   raising_costs_the_shortfall(now.votes[..lifted], target)
   prove now.votes.sum() == now.votes[..lifted].sum() + now.votes[lifted..].sum()
   prove raised.count(total => total >= target) == lifted
-  count_join(raised, now.votes[lifted..], total => total >= target)
 }
 
 proof fn raising_costs_the_shortfall(votes: [Int], target: Int) {

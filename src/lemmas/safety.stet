@@ -10,7 +10,6 @@ proof fn places_are_bounded(now: Projection, rank: Size, ending: Ending, place: 
   require is_possible(now, ending), could_place(ending, rank, now.margin, place)
   claim now.best_place(rank) <= place <= now.worst_place(rank)
 
-  scaling_keeps_order(ending.ballots - now.ballots, now.outstanding, now.rules.votes_per_ballot)
   no_more_can_reach(
     now.votes,
     now.votes[rank] - now.margin,
@@ -33,8 +32,6 @@ proof fn threshold_is_bounded(now: Projection, rank: Size, ending: Ending, error
   rival_votes = most * min(now.rules.votes_per_ballot, now.votes.size - 1)
   prove gained <= ending.votes.sum() - all_votes <= gained + rival_votes by {
     rivals_gain(now.votes, ending.votes, added, rank, now.votes.size)
-    scaling_keeps_order(added, most, now.rules.votes_per_ballot)
-    scaling_keeps_order(added, most, now.votes.size - 1)
   }
 
   worst = Share {
@@ -58,7 +55,6 @@ proof fn threshold_is_bounded(now: Projection, rank: Size, ending: Ending, error
   own_ballots_help(now.rules, worst, actual, gained)
   own_ballots_help(now.rules, actual, best, most - gained)
   is_enough_is_exact(now.rules, worst.votes, worst.all_votes, worst.ballots)
-  is_enough_is_exact(now.rules, best.votes, best.all_votes, best.ballots)
 }
 
 proof fn is_enough_is_exact(rules: Rules, votes: Int, all_votes: i128, ballots: Int) {
@@ -75,14 +71,6 @@ proof fn own_ballots_help(rules: Rules, before: Share, after: Share, extra: Int)
   require after.all_votes <= before.all_votes + extra, after.ballots <= before.ballots + extra
   claim if is_share_enough(rules, before.votes, before.all_votes, before.ballots) {
     is_share_enough(rules, after.votes, after.all_votes, after.ballots)
-  }
-
-  if rules.rule is :majority(majority) {
-    scaling_keeps_order(before.votes + extra, after.votes, rules.votes_per_ballot)
-    scaling_keeps_order(after.all_votes, before.all_votes + extra, majority.percent.units)
-    scaling_keeps_order(after.ballots, before.ballots + extra, majority.percent.units)
-    scaling_keeps_order(majority.percent.units, 10_000, extra)
-    scaling_keeps_order(1, rules.votes_per_ballot, extra)
   }
 }
 
@@ -112,15 +100,4 @@ proof fn filled_is_bounded(now: Projection, ending: Ending, error: Int) {
   } by {
     threshold_is_bounded(now, rank, ending, error)
   }
-}
-
-proof fn tie_breaks_exist(ending: Ending, rank: Int, margin: Int) {
-  require 0 <= rank < ending.votes.size, margin >= 0
-
-  spec own = ending.votes[rank]
-  claim ending.votes.count(total => total > own + margin)
-    <= ending.votes.count(total => total > own)
-  claim ending.votes.count(total => total > own) < ending.votes.count(total => total >= own)
-  claim ending.votes.count(total => total >= own)
-    <= ending.votes.count(total => total >= own - margin)
 }
