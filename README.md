@@ -97,6 +97,7 @@ And of the steps before that:
 - That advancing and eliminated come as soon as they safely can. **With a majority rule and several
   seats they may come later,** though never after the last ballot that's allowed for is counted.
 - The last two kinds of hold above, and that consistent returns aren't held.
+- That the order of the feed makes no difference.
 - The count of ballots, the explanations, and that every undecided candidate has one.
 - Reading and writing. The ranges of numbers are checked as they're read. test/large.py runs 200,000
   precincts with a correction for each, and a ballot of 2,000 candidates.

@@ -6,6 +6,9 @@ import ./contest { Count }
 pub type Latest<T: Owned> = missing | current(revision: Count, value: T) | disputed(revision: Count)
 
 pub fn Latest.revision(self) -> Count? {
+  claim (result is none) == (self is :missing)
+  claim if self is :current(number, _) | :disputed(number) { result == number }
+
   match self {
     :missing => none
     :current(revision, _) | :disputed(revision) => revision

@@ -75,6 +75,12 @@ pub fn Returns.add_estimate(edit self, method: Str, revision: Count, estimate: E
 }
 
 fn votes_in(latest: Latest<Report>, candidate: Str) -> Count {
+  claim if latest is :current(_, report) and report.votes.has(candidate) {
+    result == report.votes[candidate]
+  } else {
+    result == 0
+  }
+
   :current(_, report) = latest else return 0
   report.votes.get(candidate) else 0
 }
