@@ -75,7 +75,8 @@ test "the lower estimates have to fit the electorate, if its size is known" {
   expect messages(returns)
     == if is_known {
       [
-        "The count and the lower estimates come to 1,501 ballots, but the contest has 1,500 registered voters.",
+        "The count and the lower estimates come to 1,501 ballots, "
+          + "but the contest has 1,500 registered voters.",
       ]
     } else {
       []

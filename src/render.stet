@@ -12,7 +12,9 @@ pub fn as_text(assessments: Map<Text, Assessment>) -> Text {
 fn contest_text(name: Str, assessment: Assessment) -> Text {
   var text = line("{name}: {assessment.status.headline}")
   text += line(
-    "  {assessment.ballots.with_noun("ballot")} counted, from {assessment.precincts_reporting.with_commas()} of {assessment.precincts.with_noun("precinct")}."
+    "  {assessment.ballots.with_noun("ballot")} counted, "
+      + "from {assessment.precincts_reporting.with_commas()} "
+      + "of {assessment.precincts.with_noun("precinct")}."
   )
   if assessment.allowance is some(allowance) { text += allowance_text(allowance) }
   for row in candidate_table(assessment).lines() { text += line("  {row}") }
