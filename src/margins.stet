@@ -11,8 +11,10 @@ pub data Margins {
   lead_percent: Percent = 0,  // of the most ballots that the contest could end with
 }
 
+// The most outstanding ballots that a call has to allow for.
 pub fn Margins.padded(self, upper: Total) -> Total {
-  claim 10_000 * (result - upper - @extra_ballots) >= upper * @extra_percent.units
+  // It's enough, and one ballot fewer wouldn't be, so no call waits longer than the newsroom asked.
+  claim @is_enough_padding(upper, result) and not @is_enough_padding(upper, result - 1)
   claim result >= upper + @extra_ballots
 
   upper + @extra_ballots + share(@extra_percent, upper)
@@ -20,9 +22,17 @@ pub fn Margins.padded(self, upper: Total) -> Total {
 
 // The largest gap, in votes, that's still too close to call.
 pub fn Margins.too_close(self, most_ballots: Total) -> Total {
-  claim result >= @lead_votes and 10_000 * result >= most_ballots * @lead_percent.units
+  claim @is_wide_enough(most_ballots, result) and not @is_wide_enough(most_ballots, result - 1)
 
   max(@lead_votes, share(@lead_percent, most_ballots))
+}
+
+spec fn Margins.is_enough_padding(self, upper: Int, padded: Int) -> Bool {
+  10_000 * (padded - upper - @extra_ballots) >= upper * @extra_percent.units
+}
+
+spec fn Margins.is_wide_enough(self, most_ballots: Int, margin: Int) -> Bool {
+  margin >= @lead_votes and 10_000 * margin >= most_ballots * @lead_percent.units
 }
 
 fn share(percent: Percent, whole: Total) -> Total {
