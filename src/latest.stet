@@ -20,6 +20,12 @@ pub fn Latest.after<T: Owned + Copy + Equal>(self, revision: Count, take value: 
   claim if revision > (@revision() else -1) { identical(result, :current(revision, old value)) }
   claim if revision < (@revision() else -1) { identical(result, self) }
 
+  // The same revision again changes nothing if it agrees, and is otherwise disputed.
+  claim if revision == @revision() {
+    is_repeat = self is :current(_, kept) and kept == old value
+    identical(result, if is_repeat { self } else { :disputed(revision) })
+  }
+
   held = @revision() else return :current(revision, value)
   if revision > held { return :current(revision, value) }
   if revision == held and self is :current(_, kept) and kept != value { return :disputed(held) }

@@ -25,8 +25,22 @@ pub type Returns {
   reports: Map<Text, Latest<Report>> = Map(),
   estimates: Map<Text, Latest<Estimate>> = Map(),
 }
+  // The stored reports add up to what the contest's own precincts do, taken once each.
+  claim every candidate: Text {
+    @reports.values().sum(latest => votes_in(latest, candidate)) == @contest.precincts.keys()
+      .sum(name => votes_in(@reports.get(name) else :missing, candidate))
+  }
+  claim @reports.values().sum(latest => ballots_in(latest))
+    == @contest.precincts.keys().sum(name => ballots_in(@reports.get(name) else :missing))
 
-pub fn Returns.new(take contest: Contest) -> Returns { Returns { contest } }
+pub fn Returns.new(take contest: Contest) -> Returns {
+  claim identical(result.contest, old contest)
+  claim every name: Text {
+    result.report(name) is :missing and result.estimate(name) is :missing
+  }
+
+  Returns { contest }
+}
 
 pub fn Returns.report(self, precinct: Str) -> Latest<Report> {
   @reports.get(precinct) else :missing
@@ -49,6 +63,9 @@ pub fn Returns.add_report(edit self, precinct: Str, revision: Count, take report
     other == precinct or identical(@report(other), (old self).report(other))
   }
 
+  claim identical(@contest, old @contest)
+  claim every method: Text { @estimate(method) == (old self).estimate(method) }
+
   // A precinct's new votes take the place of its old ones, and are never added to them.
   claim every candidate: Text {
     @exact_votes(candidate) - votes_in(@report(precinct), candidate)
@@ -70,6 +87,9 @@ pub fn Returns.add_estimate(edit self, method: Str, revision: Count, estimate: E
     other == method or @estimate(other) == (old self).estimate(other)
   }
 
+  claim identical(@contest, old @contest)
+  claim every precinct: Text { identical(@report(precinct), (old self).report(precinct)) }
+
   if not @contest.methods.has(method) { fail Unknown.method(method) }
   @estimates[method] = @estimate(method).after(revision, estimate)
 }
@@ -85,8 +105,19 @@ fn votes_in(latest: Latest<Report>, candidate: Str) -> Count {
   report.votes.get(candidate) else 0
 }
 
+fn ballots_in(latest: Latest<Report>) -> Count {
+  claim result == if latest is :current(_, report) { report.ballots } else { 0 }
+
+  :current(_, report) = latest else return 0
+  report.ballots
+}
+
 pub spec fn Returns.exact_votes(self, candidate: Str) -> Int {
-  @reports.values().sum(latest => votes_in(latest, candidate))
+  @contest.precincts.keys().sum(name => votes_in(@report(name), candidate))
+}
+
+pub spec fn Returns.exact_ballots(self) -> Int {
+  @contest.precincts.keys().sum(name => ballots_in(@report(name)))
 }
 
 pub fn Returns.votes(self, candidate: Str) -> Total {
@@ -94,15 +125,16 @@ pub fn Returns.votes(self, candidate: Str) -> Total {
 
   var total = 0
   for _, latest in @reports { total += votes_in(latest, candidate) }
+  prove total == @reports.values().sum(latest => votes_in(latest, candidate))
   total
 }
 
 pub fn Returns.ballots(self) -> Total {
-  var total = 0
-  for _, latest in @reports {
-    if latest is :current(_, report) { total += report.ballots }
-  }
+  claim result == @exact_ballots()
 
+  var total = 0
+  for _, latest in @reports { total += ballots_in(latest) }
+  prove total == @reports.values().sum(latest => ballots_in(latest))
   total
 }
 
@@ -113,15 +145,27 @@ pub fn Returns.precincts_reporting(self) -> Size {
 // The fewest and the most ballots still to be counted, over all of the voting methods.
 pub data Outstanding { lower: Total, upper: Total }
 
+pub spec fn Returns.exact_lower(self) -> Int {
+  @contest.methods.sum(method => if @estimate(method) is :current(_, each) {
+    each.lower
+  } else {
+    0
+  })
+}
+
+pub spec fn Returns.exact_upper(self) -> Int {
+  @contest.methods.sum(method => if @estimate(method) is :current(_, each) {
+    each.upper
+  } else {
+    0
+  })
+}
+
 // Returns none unless every method has an estimate, since an unknown number isn't zero.
 pub fn Returns.outstanding(self) -> Outstanding? {
   claim (result is not none) == @contest.methods.all(method => @estimate(method) is :current(_, _))
   claim if result is some(range) {
-    range.upper == @contest.methods.sum(method => if @estimate(method) is :current(_, each) {
-      each.upper
-    } else {
-      0
-    })
+    range.lower == @exact_lower() and range.upper == @exact_upper()
   }
 
   var lower = 0, upper = 0
