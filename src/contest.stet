@@ -80,11 +80,19 @@ pub data Contest {
 }
 
 pub fn Contest.rules(self) -> Rules {
+  claim result.seats == @seats and result.rule == @rule
+  claim result.votes_per_ballot == (@votes_per_ballot else @seats)
+
   Rules { seats: @seats, votes_per_ballot: @votes_per_ballot else @seats, rule: @rule }
 }
 
 // Returns none unless every precinct's registration is known.
 pub fn Contest.registered(self) -> Total? {
+  claim (result is not none) == @precincts.values().all(precinct => precinct.registered is not none)
+  claim if result is some(total) {
+    total == @precincts.values().sum(precinct => precinct.registered else 0)
+  }
+
   var total = 0
   for _, precinct in @precincts { total += try precinct.registered }
   total

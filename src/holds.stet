@@ -18,49 +18,76 @@ pub type ReportFault =
 
 pub type EstimateFault = missing | disputed(revision: Count) | lower_above_upper(Estimate)
 
-pub fn find(returns: Returns) -> List<Hold> {
-  // Returns that pass have a usable estimate for each method, and a possible report, or none yet,
-  // for each precinct.
-  claim if result.is_empty() {
-    every method in returns.contest.methods {
-      returns.estimate(method) is :current(_, estimate) and estimate.lower <= estimate.upper
-    }
-  }
-
-  claim if result.is_empty() {
-    every name, precinct in returns.contest.precincts {
-      match returns.report(name) {
-        :missing => true
-        :disputed(_) => false
-        :current(_, report) => is_possible(returns.contest, precinct, report)
-      }
-    }
-  }
+pub fn find(received: Returns) -> List<Hold> {
+  // Nothing inconsistent gets by, and nothing else is held.
+  claim result.is_empty() == is_consistent(received)
 
   var holds = List<Hold>()
-  for method in returns.contest.methods {
-    if estimate_fault(returns, method) is some(fault) { holds.push(:method(method, fault)) }
+  for at, method in received.contest.methods {
+    invariant holds.is_empty()
+      == received.contest.methods[..at].all(done => has_usable_estimate(received, done))
+
+    if estimate_fault(received, method) is some(fault) { holds.push(:method(method, fault)) }
   }
 
-  outstanding = returns.outstanding()
+  outstanding = received.outstanding()
   is_complete = outstanding?.upper == 0
-  for name, precinct in returns.contest.precincts {
-    faults: List<ReportFault> = match returns.report(name) {
+  spec has_estimates = holds.is_empty()
+  for name, precinct in received.contest.precincts {
+    invariant holds.is_empty()
+      == (has_estimates and every done, each in received.contest.precincts {
+        _rest.has(done) or is_accounted_for(received, done, each)
+      })
+
+    faults: List<ReportFault> = match received.report(name) {
       :missing => if is_complete { [:unreported_with_none_outstanding] } else { [] }
       :disputed(revision) => [:disputed(revision)]
-      :current(_, report) => report_faults(returns.contest, precinct, report)
+      :current(_, report) => report_faults(received.contest, precinct, report)
     }
 
-    for fault in take faults { holds.push(:precinct(name, fault)) }
+    spec held_before = holds.size
+    for at, fault in take faults {
+      invariant holds.size == held_before + at
+
+      holds.push(:precinct(name, fault))
+    }
   }
 
   // An upper estimate that's above the electorate is only cautious, but a lower one can't be true.
-  if outstanding is some(range) and returns.contest.registered() is some(registered) {
-    at_least = returns.ballots() + range.lower
+  if outstanding is some(range) and received.contest.registered() is some(registered) {
+    at_least = received.ballots() + range.lower
     if at_least > registered { holds.push(:more_ballots_than_voters(at_least, registered)) }
   }
 
   holds
+}
+
+pub spec fn is_consistent(received: Returns) -> Bool {
+  (every method in received.contest.methods { has_usable_estimate(received, method) })
+    and (every name, precinct in received.contest.precincts {
+      is_accounted_for(received, name, precinct)
+    })
+    and fits_the_electorate(received)
+}
+
+spec fn has_usable_estimate(received: Returns, method: Str) -> Bool {
+  received.estimate(method) is :current(_, estimate) and estimate.lower <= estimate.upper
+}
+
+// A precinct's ballots are in a report that could be true, or else may be among the outstanding.
+spec fn is_accounted_for(received: Returns, name: Str, precinct: Precinct) -> Bool {
+  match received.report(name) {
+    :missing => received.exact_upper() > 0
+    :disputed(_) => false
+    :current(_, report) => is_possible(received.contest, precinct, report)
+  }
+}
+
+spec fn fits_the_electorate(received: Returns) -> Bool {
+  precincts = received.contest.precincts.values()
+  precincts.any(precinct => precinct.registered is none)
+    or received.exact_ballots() + received.exact_lower()
+      <= precincts.sum(precinct => precinct.registered else 0)
 }
 
 spec fn is_possible(contest: Contest, precinct: Precinct, report: Report) -> Bool {
@@ -73,8 +100,8 @@ spec fn is_possible(contest: Contest, precinct: Precinct, report: Report) -> Boo
     and report.ballots <= (precinct.registered else report.ballots)
 }
 
-fn estimate_fault(returns: Returns, method: Str) -> EstimateFault? {
-  match returns.estimate(method) {
+fn estimate_fault(received: Returns, method: Str) -> EstimateFault? {
+  match received.estimate(method) {
     :missing => :missing
     :disputed(revision) => :disputed(revision)
     :current(_, estimate) => if estimate.lower > estimate.upper {
