@@ -30,6 +30,12 @@ pub fn read_update(text: [u8]) -> Update { json.decode_strict<Update>(text) }
 pub type Desk { margins: Margins, contests: Map<Text, Returns> }
 
 pub fn Desk.new(setup: Setup) -> Desk {
+  claim result.margins == setup.margins
+  claim result.contests.keys() == setup.contests.keys()
+  claim every name, contest in setup.contests {
+    result.contests.get(name) is some(received) and identical(received, Returns(contest))
+  }
+
   var contests = Map<Text, Returns>()
   for name, contest in setup.contests { contests[name] = Returns(contest) }
   Desk { margins: setup.margins, contests }
@@ -37,6 +43,22 @@ pub fn Desk.new(setup: Setup) -> Desk {
 
 // Fails with Unknown, and changes nothing, if the setup has no such contest, precinct or method.
 pub fn Desk.apply(edit self, take update: Update) {
+  spec name = contest_of(old update)
+  spec before = (old @contests).get(name)
+  claim fails == not (before is some(received) and has_source(received.contest, old update))
+  claim if fails { identical(self, old self) }
+
+  // The update is recorded in the contest that it names, and nothing else changes.
+  claim if succeeds {
+    before is some(was) and @contests.get(name) is some(now) and records(was, now, old update)
+  }
+
+  claim every other: Text {
+    other == name or identical(@contests.get(other), (old @contests).get(other))
+  }
+
+  claim @margins == old @margins and @contests.keys() == (old @contests).keys()
+
   match take update {
     :report(ReportUpdate { contest, precinct, revision, ballots, votes }) =>
       @returns(contest).add_report(precinct, revision, Report { ballots, votes })
@@ -45,12 +67,57 @@ pub fn Desk.apply(edit self, take update: Update) {
   }
 }
 
-pub fn Desk.assess(self, contest: Str) -> Assessment { assess(@returns(contest), @margins) }
+spec fn contest_of(update: Update) -> Text {
+  match update {
+    :report(report) => report.contest
+    :estimate(estimate) => estimate.contest
+  }
+}
+
+spec fn has_source(contest: Contest, update: Update) -> Bool {
+  match update {
+    :report(report) => contest.precincts.has(report.precinct)
+    :estimate(estimate) => contest.methods.has(estimate.method)
+  }
+}
+
+// Whether `now` is `was` with this update's figures, under its own precinct or method.
+spec fn records(was: Returns, now: Returns, update: Update) -> Bool {
+  identical(now.contest, was.contest)
+    and (every precinct: Text {
+      if update is :report(sent) and sent.precinct == precinct {
+        report = Report { ballots: sent.ballots, votes: sent.votes }
+        identical(now.report(precinct), was.report(precinct).after(sent.revision, report))
+      } else {
+        identical(now.report(precinct), was.report(precinct))
+      }
+    })
+    and every method: Text {
+      if update is :estimate(sent) and sent.method == method {
+        estimate = Estimate { lower: sent.lower, upper: sent.upper }
+        now.estimate(method) == was.estimate(method).after(sent.revision, estimate)
+      } else {
+        now.estimate(method) == was.estimate(method)
+      }
+    }
+}
+
+pub fn Desk.assess(self, contest: Str) -> Assessment {
+  claim fails == not @contests.has(contest)
+  claim if succeeds { identical(result, assess(@contests[contest], @margins)) }
+
+  assess(@returns(contest), @margins)
+}
 
 // The contests are in the order of the setup.
 pub fn Desk.assess_all(self) -> Map<Text, Assessment> {
+  claim result.keys() == @contests.keys()
+  claim every name, received in @contests {
+    result.get(name) is some(assessment) and identical(assessment, assess(received, @margins))
+  }
+
   var assessments = Map<Text, Assessment>()
-  for name, returns in @contests { assessments[name] = assess(returns, @margins) }
+  for name, received in @contests { assessments[name] = assess(received, @margins) }
   assessments
 }
 
