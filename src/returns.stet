@@ -1,6 +1,6 @@
 // What has come in for one contest: each precinct's latest report, and the latest estimates.
 import ./contest { Contest, Count, Total }
-import ./latest { Latest }
+import ./latest { Latest, a_repeat_is_ignored, order_is_ignored }
 
 // All that a precinct has counted so far, and not what it has added since its last report.
 pub data Report { ballots: Count, votes: Map<Text, Count> }
@@ -92,6 +92,31 @@ pub fn Returns.add_estimate(edit self, method: Str, revision: Count, estimate: E
 
   if not @contest.methods.has(method) { fail Unknown.method(method) }
   @estimates[method] = @estimate(method).after(revision, estimate)
+}
+
+// Two reports from one precinct leave the same figures in either order, and so does a repeat.
+pub proof fn reports_come_in_any_order(
+  start: Latest<Report>,
+  a: (Count, Report),
+  b: (Count, Report),
+) {
+  claim start.after(a.0, a.1).after(b.0, b.1) == start.after(b.0, b.1).after(a.0, a.1)
+  claim start.after(a.0, a.1).after(a.0, a.1) == start.after(a.0, a.1)
+
+  order_is_ignored(start, a, b)
+  a_repeat_is_ignored(start, a.0, a.1)
+}
+
+pub proof fn estimates_come_in_any_order(
+  start: Latest<Estimate>,
+  a: (Count, Estimate),
+  b: (Count, Estimate),
+) {
+  claim start.after(a.0, a.1).after(b.0, b.1) == start.after(b.0, b.1).after(a.0, a.1)
+  claim start.after(a.0, a.1).after(a.0, a.1) == start.after(a.0, a.1)
+
+  order_is_ignored(start, a, b)
+  a_repeat_is_ignored(start, a.0, a.1)
 }
 
 fn votes_in(latest: Latest<Report>, candidate: Str) -> Count {
