@@ -1,5 +1,5 @@
 // Puts the returns, the checks and the projection together into what the desk may say of a contest.
-import ./contest { Total }
+import ./contest { Rules, Total }
 import ./holds { Hold }
 import ./margins { Margins }
 import ./obstacles { Obstacle }
@@ -43,13 +43,31 @@ pub data Standing {
 pub data Finish { most_votes: Total, best_place: Int, worst_place: Int }
 
 pub fn assess(received: Returns, margins: Margins) -> Assessment {
+  // Every candidate is listed once, with their own total.
+  claim is_permutation(result.candidates.map(each => each.name), received.contest.candidates)
   claim every standing in result.candidates {
     standing.votes == received.exact_votes(standing.name)
   }
 
-  claim if not holds.find(received).is_empty() {
-    result.status == :held and result.candidates.all(standing => standing.label == :undecided)
+  claim result.ballots == received.exact_ballots()
+
+  // Inconsistent returns are held, with a reason and with no call, and no others are.
+  spec is_held = not holds.is_consistent(received)
+  claim (result.status == :held) == is_held and result.holds.is_empty() == not is_held
+  claim (result.allowance is none) == is_held
+  claim if is_held {
+    result.candidates.all(standing => standing.label == :undecided)
   }
+
+  claim if result.allowance is some(Allowance { estimate, outstanding, margin }) {
+    estimate.lower == received.exact_lower()
+      and estimate.upper == received.exact_upper()
+      and outstanding == most_outstanding(received, margins)
+      and margin == safety_margin(received, margins)
+  }
+
+  // published.stet goes on from here, to what the labels say about the finished count.
+  claim is_held or any now: Projection { is_read_from(result, now, received.contest.rules()) }
 
   var candidates =
     received.contest.candidates.map(name => Standing { name, votes: received.votes(name) })
@@ -86,7 +104,39 @@ pub fn assess(received: Returns, margins: Margins) -> Assessment {
 
   assessment.allowance = Allowance { estimate, outstanding, margin }
   assessment.status = status(now, assessment.candidates)
+  prove is_read_from(assessment, now, received.contest.rules())
   assessment
+}
+
+pub spec fn most_outstanding(received: Returns, margins: Margins) -> Int {
+  upper = received.exact_upper()
+  upper + margins.extra_ballots + (upper * margins.extra_percent.units).ceil_div(10_000)
+}
+
+pub spec fn safety_margin(received: Returns, margins: Margins) -> Int {
+  most_ballots = received.exact_ballots() + most_outstanding(received, margins)
+  max(margins.lead_votes, (most_ballots * margins.lead_percent.units).ceil_div(10_000))
+}
+
+// Whether `now` projects this assessment's own figures, and the assessment says what it does.
+pub spec fn is_read_from(said: Assessment, now: Projection, rules: Rules) -> Bool {
+  some(allowance) = said.allowance else return false
+  now.rules == rules
+    and now.ballots == said.ballots
+    and now.outstanding == allowance.outstanding
+    and now.margin == allowance.margin
+    and now.votes.size == said.candidates.size
+    and every rank, standing in said.candidates { is_standing_at(standing, now, rank) }
+}
+
+pub spec fn is_standing_at(standing: Standing, now: Projection, rank: Int) -> Bool {
+  0 <= rank < now.votes.size
+    and standing.votes == now.votes[rank]
+    and standing.label == now.label(rank)
+    and standing.finish is some(finish)
+    and finish.most_votes == standing.votes + now.outstanding
+    and finish.best_place == now.best_place(rank)
+    and finish.worst_place == now.worst_place(rank)
 }
 
 fn status(now: Projection, candidates: [Standing]) -> Status {

@@ -90,9 +90,13 @@ pub proof fn no_winner_is_kept_waiting(now: Projection, rank: Size) {
 }
 
 spec fn denies_seat(now: Projection, rank: Int, ending: Ending) -> Bool {
+  is_possible(now, ending) and loses(now.rules, ending, rank, now.margin)
+}
+
+pub spec fn loses(rules: Rules, ending: Ending, rank: Int, margin: Int) -> Bool {
   own = ending.votes.get(rank) else return false
-  place = ending.votes.count(total => total >= own - now.margin)
-  is_possible(now, ending) and outcome(now.rules, ending, rank, place, -now.margin) != :elected
+  place = ending.votes.count(total => total >= own - margin)
+  outcome(rules, ending, rank, place, -margin) != :elected
 }
 
 // The harms that a false call would do, stated without the rules above.

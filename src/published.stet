@@ -1,0 +1,114 @@
+// What an assessment promises about the finished count. This carries the guarantees about a
+// projection over to `assess`, so these claims start from the returns and the newsroom's margins.
+import ./assessment { Assessment, assess, is_read_from, most_outstanding, safety_margin }
+import ./guarantees { Ending, could_place, outcome }
+import ./holds { is_consistent }
+import ./margins { Margins }
+import ./projection { Projection }
+import ./reach { can_become }
+import ./returns { Returns }
+
+// Whether the count could end this way. `said` only gives the order of the ending's candidates.
+spec fn can_end(received: Returns, margins: Margins, said: Assessment, ending: Ending) -> Bool {
+  votes = said.candidates.map(standing => received.exact_votes(standing.name))
+  added = ending.ballots - received.exact_ballots()
+  0 <= added <= most_outstanding(received, margins)
+    and can_become(votes, ending.votes, added, received.contest.rules().votes_per_ballot)
+}
+
+// The label beside a name is undecided, or else it's what happens to that candidate, however the
+// outstanding ballots are cast, whoever wins the ties, and whichever way the margin goes.
+pub proof fn no_label_is_overturned(
+  received: Returns,
+  margins: Margins,
+  ending: Ending,
+  rank: Size,
+  place: Int,
+  error: Int,
+) {
+  spec said = assess(received, margins)
+  spec margin = safety_margin(received, margins)
+
+  require assess(received, margins) returns _
+  require can_end(received, margins, said, ending), could_place(ending, rank, margin, place)
+  require -margin <= error <= margin
+
+  spec label = said.candidates[rank].label
+  spec fate = outcome(received.contest.rules(), ending, rank, place, error)
+  claim label == :undecided or label == fate
+
+  has_a_projection(received, margins)
+  prove every now: Projection {
+    if projects(now, received, margins, said) { label == :undecided or label == fate }
+  } by {
+    guarantees.no_call_is_overturned(now, rank, ending, place, error)
+  }
+}
+
+// If the returns are consistent, whoever isn't named a winner misses the seat in some ending, when
+// ties and the margin go against them.
+pub proof fn no_winner_is_kept_waiting(received: Returns, margins: Margins, rank: Size) {
+  require assess(received, margins) returns _
+  require is_consistent(received), rank < received.contest.candidates.size
+
+  spec said = assess(received, margins)
+  spec is_named = said.candidates[rank].label == :elected
+  claim is_named or may_lose(received, margins, said, rank)
+
+  has_a_projection(received, margins)
+  prove every now: Projection {
+    if projects(now, received, margins, said) and not is_named {
+      may_lose(received, margins, said, rank)
+    }
+  } by {
+    guarantees.no_winner_is_kept_waiting(now, rank)
+    losing_ending(now, received, margins, said, rank, guarantees.rivals_catch_up(now, rank))
+    losing_ending(now, received, margins, said, rank, guarantees.rivals_take_all(now, rank))
+  }
+}
+
+spec fn may_lose(received: Returns, margins: Margins, said: Assessment, rank: Int) -> Bool {
+  margin = safety_margin(received, margins)
+  any ending: Ending {
+    can_end(received, margins, said, ending)
+      and guarantees.loses(received.contest.rules(), ending, rank, margin)
+  }
+}
+
+proof fn losing_ending(
+  now: Projection,
+  received: Returns,
+  margins: Margins,
+  said: Assessment,
+  rank: Size,
+  ending: Ending,
+) {
+  require projects(now, received, margins, said)
+  claim if guarantees.is_possible(now, ending)
+      and guarantees.loses(now.rules, ending, rank, now.margin) {
+    may_lose(received, margins, said, rank)
+  }
+}
+
+spec fn projects(now: Projection, received: Returns, margins: Margins, said: Assessment) -> Bool {
+  is_read_from(said, now, received.contest.rules())
+    and now.votes == said.candidates.map(standing => received.exact_votes(standing.name))
+    and now.ballots == received.exact_ballots()
+    and now.outstanding == most_outstanding(received, margins)
+    and now.margin == safety_margin(received, margins)
+}
+
+proof fn has_a_projection(received: Returns, margins: Margins) {
+  require assess(received, margins) returns _
+
+  spec said = assess(received, margins)
+  claim said.status == :held or any now: Projection { projects(now, received, margins, said) }
+
+  prove every now: Projection {
+    if is_read_from(said, now, received.contest.rules()) { projects(now, received, margins, said) }
+  } by {
+    prove now.outstanding == most_outstanding(received, margins)
+    prove now.margin == safety_margin(received, margins)
+    prove now.votes == said.candidates.map(standing => received.exact_votes(standing.name))
+  }
+}
