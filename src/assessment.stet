@@ -125,6 +125,7 @@ pub spec fn is_read_from(said: Assessment, now: Projection, rules: Rules) -> Boo
     and now.ballots == said.ballots
     and now.outstanding == allowance.outstanding
     and now.margin == allowance.margin
+    and said.status == status(now, said.candidates)
     and now.votes.size == said.candidates.size
     and every rank, standing in said.candidates { is_standing_at(standing, now, rank) }
 }

@@ -36,14 +36,18 @@ spec fn is_share_enough(rules: Rules, votes: Int, all_votes: Int, ballots: Int) 
   surplus > 0 or (majority.inclusive and surplus == 0)
 }
 
+// The seats that are won in this round.
+pub spec fn seats_filled(rules: Rules, ending: Ending, error: Int) -> Int {
+  min(rules.seats, ending.votes.count(total => meets_threshold(rules, ending, total + error)))
+}
+
 // What becomes of the candidate in `place`, if the totals that are held against the threshold are
 // off by `error` votes.
 pub spec fn outcome(rules: Rules, ending: Ending, rank: Int, place: Int, error: Int) -> Label {
   votes = ending.votes.get(rank) else 0
   if place <= rules.seats and meets_threshold(rules, ending, votes + error) { return :elected }
 
-  filled =
-    min(rules.seats, ending.votes.count(total => meets_threshold(rules, ending, total + error)))
+  filled = seats_filled(rules, ending, error)
   advancing = match rules.rule {
     :plurality => 0
     :majority(majority) => (rules.seats - filled) * majority.advance_per_seat

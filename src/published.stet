@@ -1,7 +1,9 @@
 // What an assessment promises about the finished count. This carries the guarantees about a
 // projection over to `assess`, so these claims start from the returns and the newsroom's margins.
-import ./assessment { Assessment, assess, is_read_from, most_outstanding, safety_margin }
-import ./guarantees { Ending, could_place, outcome }
+part lemmas/assessing
+
+import ./assessment { Assessment, Standing, assess, is_read_from, most_outstanding, safety_margin }
+import ./guarantees { Ending, could_place, outcome, seats_filled }
 import ./holds { is_consistent }
 import ./margins { Margins }
 import ./projection { Projection }
@@ -75,40 +77,64 @@ spec fn may_lose(received: Returns, margins: Margins, said: Assessment, rank: In
   }
 }
 
-proof fn losing_ending(
-  now: Projection,
+// A contest's status is borne out by every ending too.
+pub proof fn no_status_is_overturned(
   received: Returns,
   margins: Margins,
-  said: Assessment,
-  rank: Size,
   ending: Ending,
+  rank: Size,
+  place: Int,
+  error: Int,
 ) {
-  require projects(now, received, margins, said)
-  claim if guarantees.is_possible(now, ending)
-      and guarantees.loses(now.rules, ending, rank, now.margin) {
-    may_lose(received, margins, said, rank)
+  spec said = assess(received, margins)
+  spec margin = safety_margin(received, margins)
+
+  require assess(received, margins) returns _
+  require can_end(received, margins, said, ending), could_place(ending, rank, margin, place)
+  require -margin <= error <= margin
+
+  spec rules = received.contest.rules()
+  spec fate = outcome(rules, ending, rank, place, error)
+
+  // Today's leaders take the seats, and nobody else goes on.
+  claim if said.status == :won {
+    fate == if rank < rules.seats { :elected } else { :eliminated }
+  }
+
+  // There's a next round, and everyone's part in it is as labeled.
+  claim if said.status == :field_set {
+    fate == said.candidates[rank].label and said.candidates.any(each => each.label == :advancing)
+  }
+
+  // A seat is left for the runoff, and a candidate is left to seek it.
+  claim if said.status == :runoff_certain {
+    rules.rule is :majority(_)
+      and seats_filled(rules, ending, error) < min(rules.seats, ending.votes.size)
+  }
+
+  no_label_is_overturned(received, margins, ending, rank, place, error)
+  has_a_projection(received, margins)
+  prove every now: Projection {
+    if projects(now, received, margins, said) {
+      status_fits(now, said) and seats_filled(rules, ending, error) <= now.most_filled()
+    }
+  } by {
+    status_follows_labels(now, said)
+    guarantees.filled_is_bounded(now, ending, error)
   }
 }
 
-spec fn projects(now: Projection, received: Returns, margins: Margins, said: Assessment) -> Bool {
-  is_read_from(said, now, received.contest.rules())
-    and now.votes == said.candidates.map(standing => received.exact_votes(standing.name))
-    and now.ballots == received.exact_ballots()
-    and now.outstanding == most_outstanding(received, margins)
-    and now.margin == safety_margin(received, margins)
-}
-
-proof fn has_a_projection(received: Returns, margins: Margins) {
+// A contest is won, or its field is set, just as soon as every candidate has a label.
+pub proof fn no_status_lags_the_labels(received: Returns, margins: Margins) {
   require assess(received, margins) returns _
 
   spec said = assess(received, margins)
-  claim said.status == :held or any now: Projection { projects(now, received, margins, said) }
+  claim (said.status is :won | :field_set) == said.candidates.all(each => each.label != :undecided)
 
+  has_a_projection(received, margins)
   prove every now: Projection {
-    if is_read_from(said, now, received.contest.rules()) { projects(now, received, margins, said) }
+    if projects(now, received, margins, said) { status_fits(now, said) }
   } by {
-    prove now.outstanding == most_outstanding(received, margins)
-    prove now.margin == safety_margin(received, margins)
-    prove now.votes == said.candidates.map(standing => received.exact_votes(standing.name))
+    status_follows_labels(now, said)
   }
 }

@@ -87,7 +87,7 @@ proof fn rivals_gain(votes: [Int], final: [Int], added: Int, rank: Int, n: Int) 
   if n > 0 { rivals_gain(votes, final, added, rank, n - 1) }
 }
 
-proof fn filled_is_bounded(now: Projection, ending: Ending, error: Int) {
+pub proof fn filled_is_bounded(now: Projection, ending: Ending, error: Int) {
   require is_possible(now, ending), -now.margin <= error <= now.margin
 
   spec meeting = ending.votes.count(total => meets_threshold(now.rules, ending, total + error))
