@@ -59,6 +59,10 @@ pub fn assess(received: Returns, margins: Margins) -> Assessment {
     result.candidates.all(standing => standing.label == :undecided)
   }
 
+  // In any other contest, whoever is undecided has a reason of their own, and nobody else does.
+  claim is_held
+    or result.candidates.all(each => each.obstacles.is_empty() == (each.label != :undecided))
+
   claim if result.allowance is some(Allowance { estimate, outstanding, margin }) {
     estimate.lower == received.exact_lower()
       and estimate.upper == received.exact_upper()

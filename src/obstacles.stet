@@ -1,4 +1,6 @@
 // Explains what keeps a candidate undecided.
+part lemmas/reasons
+
 import ./contest { Total }
 import ./projection { Projection }
 import ./reach { most_reaching }
@@ -20,11 +22,20 @@ pub table Doubt | ending: Str {
 
 // `names` are in the order of the projection's votes.
 pub fn find(now: Projection, names: [Text], rank: Size) -> List<Obstacle> {
+  require names.size == now.votes.size, rank < names.size
+  claim never panics
+  claim result.is_empty() == (now.label(rank) != :undecided)
+
   var obstacles = List<Obstacle>()
   if now.label(rank) != :undecided { return obstacles }
 
+  proof an_open_runoff_has_a_cause(now)
+  proof a_challenger_may_have_enough(now, rank)
   (best, worst) = (now.best_place(rank), now.worst_place(rank))
-  for place in deciding_places(now, rank) {
+  places = deciding_places(now, rank)
+  for at, place in places {
+    invariant obstacles.is_empty() == not places[..at].any(done => best <= done < worst)
+
     if best <= place < worst {
       obstacles.push(:open_place(open_place(now, names, rank, Int(place))))
     }
@@ -49,6 +60,11 @@ pub fn find(now: Projection, names: [Text], rank: Size) -> List<Obstacle> {
 
 // The last seat, and the last place in the smallest and the largest next round that there could be.
 fn deciding_places(now: Projection, rank: Size) -> List<i128> {
+  claim if now.may_be_elected(rank) { result.has(now.rules.seats) }
+  claim if now.fewest_filled() < now.rules.seats {
+    result.has(now.rules.last_surviving_place(now.fewest_filled()))
+  }
+
   var places = List<i128>()
   if now.may_be_elected(rank) { places.push(now.rules.seats) }
   if now.fewest_filled() < now.rules.seats {
