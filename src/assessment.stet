@@ -125,13 +125,17 @@ pub spec fn safety_margin(received: Returns, margins: Margins) -> Int {
 // Whether `now` projects this assessment's own figures, and the assessment says what it does.
 pub spec fn is_read_from(said: Assessment, now: Projection, rules: Rules) -> Bool {
   some(allowance) = said.allowance else return false
+  names = said.candidates.map(standing => standing.name)
   now.rules == rules
     and now.ballots == said.ballots
     and now.outstanding == allowance.outstanding
     and now.margin == allowance.margin
     and said.status == status(now, said.candidates)
     and now.votes.size == said.candidates.size
-    and every rank, standing in said.candidates { is_standing_at(standing, now, rank) }
+    and every rank, standing in said.candidates {
+      is_standing_at(standing, now, rank)
+        and every obstacle in standing.obstacles { obstacles.is_true(obstacle, now, names, rank) }
+    }
 }
 
 pub spec fn is_standing_at(standing: Standing, now: Projection, rank: Int) -> Bool {

@@ -22,7 +22,7 @@ pub spec fn could_place(ending: Ending, rank: Int, margin: Int, place: Int) -> B
     and place <= ending.votes.count(total => total >= ending.votes[rank] - margin)
 }
 
-spec fn meets_threshold(rules: Rules, ending: Ending, votes: Int) -> Bool {
+pub spec fn meets_threshold(rules: Rules, ending: Ending, votes: Int) -> Bool {
   is_share_enough(rules, votes, ending.votes.sum(), ending.ballots)
 }
 
@@ -101,6 +101,12 @@ pub spec fn loses(rules: Rules, ending: Ending, rank: Int, margin: Int) -> Bool 
   own = ending.votes.get(rank) else return false
   place = ending.votes.count(total => total >= own - margin)
   outcome(rules, ending, rank, place, -margin) != :elected
+}
+
+pub spec fn wins(rules: Rules, ending: Ending, rank: Int, margin: Int) -> Bool {
+  own = ending.votes.get(rank) else return false
+  place = 1 + ending.votes.count(total => total > own + margin)
+  outcome(rules, ending, rank, place, margin) == :elected
 }
 
 // The harms that a false call would do, stated without the rules above.

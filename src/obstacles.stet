@@ -2,6 +2,7 @@
 part lemmas/reasons
 
 import ./contest { Total }
+import ./guarantees { Ending, Share, is_possible, meets_threshold }
 import ./projection { Projection }
 import ./reach { most_reaching }
 
@@ -25,6 +26,7 @@ pub fn find(now: Projection, names: [Text], rank: Size) -> List<Obstacle> {
   require names.size == now.votes.size, rank < names.size
   claim never panics
   claim result.is_empty() == (now.label(rank) != :undecided)
+  claim every obstacle in result { is_true(obstacle, now, names, rank) }
 
   var obstacles = List<Obstacle>()
   if now.label(rank) != :undecided { return obstacles }
@@ -35,6 +37,7 @@ pub fn find(now: Projection, names: [Text], rank: Size) -> List<Obstacle> {
   places = deciding_places(now, rank)
   for at, place in places {
     invariant obstacles.is_empty() == not places[..at].any(done => best <= done < worst)
+    invariant every obstacle in obstacles { is_true(obstacle, now, names, rank) }
 
     if best <= place < worst {
       obstacles.push(:open_place(open_place(now, names, rank, Int(place))))
@@ -42,7 +45,7 @@ pub fn find(now: Projection, names: [Text], rank: Size) -> List<Obstacle> {
   }
 
   if now.may_be_elected(rank) and not now.must_have_enough(now.votes[rank]) {
-    obstacles.push(:threshold_unsure(ballots_needed(now, now.votes[rank])))
+    obstacles.push(:threshold_unsure(ballots_needed(now, rank)))
   }
 
   // The first rival who isn't yet sure of the threshold is the likeliest to shrink the runoff.
@@ -51,11 +54,56 @@ pub fn find(now: Projection, names: [Text], rank: Size) -> List<Obstacle> {
   if smallest_runoff < worst and smallest_runoff < now.rules.last_surviving_place(settled) {
     rival = if rank == settled { settled + 1 } else { settled }
     if rival < names.size and now.may_be_elected(rival) {
+      proof may_be_elected_is_exact(now, rival)
       obstacles.push(:rival_may_win_outright(names[rival]))
     }
   }
 
   obstacles
+}
+
+// What an obstacle's sentence asserts. It leaves out an open place's `doubt`.
+pub spec fn is_true(obstacle: Obstacle, now: Projection, names: [Text], rank: Int) -> Bool {
+  match obstacle {
+    :open_place(OpenPlace { place, rival, lead, .. }) => {
+      across = if rank < place { place } else { place - 1 }
+      names.get(across) == rival
+        and lead == (now.votes.get(rank) else 0) - (now.votes.get(across) else 0)
+    }
+    :threshold_unsure(needed) => is_needed(now, rank, needed)
+    :rival_may_win_outright(rival) => any at, name in names {
+      at != rank and name == rival and can_win(now, at)
+    }
+  }
+}
+
+// That many of the outstanding ballots secure the threshold, and one fewer doesn't. If there's no
+// figure, not even all of them do.
+pub spec fn is_needed(now: Projection, rank: Int, needed: Total?) -> Bool {
+  some(ballots) = needed else return not secures(now, rank, now.outstanding)
+  1 <= ballots <= now.outstanding
+    and secures(now, rank, ballots)
+    and not secures(now, rank, ballots - 1)
+}
+
+// Whether the candidate clears the threshold and the margin in every ending in which they gain at
+// least this many votes.
+pub spec fn secures(now: Projection, rank: Int, gained: Int) -> Bool {
+  every ending: Ending { not falls_short(now, rank, gained, ending) }
+}
+
+pub spec fn falls_short(now: Projection, rank: Int, gained: Int, ending: Ending) -> Bool {
+  is_possible(now, ending)
+    and 0 <= rank < now.votes.size
+    and ending.votes[rank] >= now.votes[rank] + gained
+    and not meets_threshold(now.rules, ending, ending.votes[rank] - now.margin)
+}
+
+// Whether some ending elects the candidate, if ties and the margin go their way.
+pub spec fn can_win(now: Projection, rank: Int) -> Bool {
+  any ending: Ending {
+    is_possible(now, ending) and guarantees.wins(now.rules, ending, rank, now.margin)
+  }
 }
 
 // The last seat, and the last place in the smallest and the largest next round that there could be.
@@ -97,15 +145,26 @@ fn rivals_reaching(now: Projection, rank: Size, target: Int) -> Size {
 
 // How many of the outstanding ballots have to name a candidate to make the threshold sure, if all
 // of them come in and the rest of their votes go to rivals.
-fn ballots_needed(now: Projection, votes: Total) -> Total? {
+fn ballots_needed(now: Projection, rank: Size) -> Total? {
+  require rank < now.votes.size
+  claim now.must_have_enough(now.votes[rank]) or is_needed(now, rank, result)
+
+  votes = now.votes[rank]
+  proof is_sure_with_is_exact(now, rank, now.outstanding)
   if not is_sure_with(now, votes, now.outstanding) { return none }
 
   var too_few = -1, enough = now.outstanding
   while enough - too_few > 1 {
+    invariant -1 <= too_few < enough <= now.outstanding and is_sure_with(now, votes, enough)
+    invariant too_few == -1 or not is_sure_with(now, votes, too_few)
+
     middle = too_few + (enough - too_few) / 2
     if is_sure_with(now, votes, middle) { enough = middle } else { too_few = middle }
   }
 
+  prove is_sure_with(now, votes, 0) == now.must_have_enough(votes)
+  proof is_sure_with_is_exact(now, rank, enough)
+  proof is_sure_with_is_exact(now, rank, max(too_few, 0))
   enough
 }
 

@@ -42,3 +42,131 @@ proof fn a_challenger_may_have_enough(now: Projection, rank: Size) {
     }
   }
 }
+
+proof fn is_sure_with_is_exact(now: Projection, rank: Size, gained: Total) {
+  require rank < now.votes.size, gained <= now.outstanding
+  claim is_sure_with(now, now.votes[rank], gained) == secures(now, rank, gained)
+
+  worst = rivals_take_the_rest(now, rank, gained)
+  taking_the_rest_is_possible(now, rank, gained)
+  guarantees.is_enough_is_exact(
+    now.rules,
+    worst.votes[rank] - now.margin,
+    worst.votes.sum(),
+    worst.ballots,
+  )
+  if is_sure_with(now, now.votes[rank], gained) {
+    prove every ending: Ending { not falls_short(now, rank, gained, ending) } by {
+      taking_the_rest_is_worst(now, rank, gained, ending)
+    }
+  } else {
+    prove falls_short(now, rank, gained, worst)
+  }
+}
+
+// The most votes that all of the candidates can gain, if one of them gains `gained`.
+spec fn most_added(now: Projection, gained: Int) -> Int {
+  min(now.outstanding * now.rules.votes_per_ballot, gained + now.outstanding * (now.votes.size - 1))
+}
+
+// Every outstanding ballot comes in, and all the votes that the candidate doesn't get go to rivals.
+spec fn rivals_take_the_rest(now: Projection, rank: Int, gained: Int) -> Ending {
+  Ending {
+    votes: dealt(now.votes, rank, gained, most_added(now, gained) - gained, now.outstanding),
+    ballots: now.ballots + now.outstanding,
+  }
+}
+
+// Gives `own` votes to the candidate at `rank`, and deals `rest` to the others, up to `most` each.
+spec fn dealt(votes: [Int], rank: Int, own: Int, rest: Int, most: Int) -> List<Int> {
+  decreases votes.size
+
+  last = votes.last() else return []
+  at = votes.size - 1
+  if at == rank {
+    return dealt(votes[..at], rank, own, rest, most) + [last + own]
+  }
+
+  dealt(votes[..at], rank, own, rest - min(rest, most), most) + [last + min(rest, most)]
+}
+
+proof fn dealing_adds_up(votes: [Int], rank: Int, own: Int, rest: Int, most: Int) {
+  spec others = if rank < votes.size { votes.size - 1 } else { votes.size }
+
+  require rank >= 0, 0 <= own <= most, 0 <= rest <= most * others
+  decreases votes.size
+
+  spec after = dealt(votes, rank, own, rest, most)
+  claim after.size == votes.size and (rank >= votes.size or after[rank] == votes[rank] + own)
+  claim every i in 0..votes.size { votes[i] <= after[i] <= votes[i] + most }
+  claim after.sum() == votes.sum() + rest + if rank < votes.size { own } else { 0 }
+
+  at = votes.size - 1
+  if at >= 0 {
+    dealing_adds_up(
+      votes[..at],
+      rank,
+      own,
+      if at == rank { rest } else { rest - min(rest, most) },
+      most,
+    )
+  }
+}
+
+proof fn taking_the_rest_is_possible(now: Projection, rank: Size, gained: Total) {
+  require rank < now.votes.size, gained <= now.outstanding
+
+  spec ending = rivals_take_the_rest(now, rank, gained)
+  claim is_possible(now, ending) and ending.votes[rank] == now.votes[rank] + gained
+  claim ending.votes.sum() == now.all_votes + most_added(now, gained)
+
+  dealing_adds_up(now.votes, rank, gained, most_added(now, gained) - gained, now.outstanding)
+}
+
+proof fn taking_the_rest_is_worst(now: Projection, rank: Size, gained: Total, ending: Ending) {
+  require rank < now.votes.size, gained <= now.outstanding
+
+  spec least = rivals_take_the_rest(now, rank, gained)
+  claim if falls_short(now, rank, gained, ending) {
+    not meets_threshold(now.rules, least, now.votes[rank] + gained - now.margin)
+  }
+
+  if falls_short(now, rank, gained, ending) {
+    taking_the_rest_is_possible(now, rank, gained)
+    added = ending.ballots - now.ballots
+    extra = ending.votes[rank] - now.votes[rank] - gained
+    guarantees.rivals_gain(now.votes, ending.votes, added, rank, now.votes.size)
+    scaling_keeps_order(added, now.outstanding, now.votes.size - 1)
+    scaling_keeps_order(added, now.outstanding, now.rules.votes_per_ballot)
+    prove ending.votes.sum() <= least.votes.sum() + extra
+
+    worst = Share {
+      votes: now.votes[rank] + gained - now.margin,
+      all_votes: least.votes.sum(),
+      ballots: least.ballots,
+    }
+
+    actual = Share {
+      votes: worst.votes + extra,
+      all_votes: ending.votes.sum(),
+      ballots: ending.ballots,
+    }
+
+    guarantees.own_ballots_help(now.rules, worst, actual, extra)
+  }
+}
+
+// A candidate who may be elected is elected if every outstanding ballot is for them alone.
+proof fn may_be_elected_is_exact(now: Projection, rank: Size) {
+  require rank < now.votes.size, now.may_be_elected(rank)
+  claim can_win(now, rank)
+
+  most = now.votes[rank] + now.outstanding
+  votes = now.votes.map(total => Int(total)).with_item_at(rank, most)
+  best = Ending { votes, ballots: now.ballots + now.outstanding }
+  prove votes.sum() == now.all_votes + now.outstanding
+  prove is_possible(now, best)
+  prove 1 + votes.count(total => total > most + now.margin) == now.best_place(rank)
+  guarantees.is_enough_is_exact(now.rules, most + now.margin, votes.sum(), best.ballots)
+  prove guarantees.wins(now.rules, best, rank, now.margin)
+}

@@ -57,16 +57,16 @@ proof fn threshold_is_bounded(now: Projection, rank: Size, ending: Ending, error
   is_enough_is_exact(now.rules, worst.votes, worst.all_votes, worst.ballots)
 }
 
-proof fn is_enough_is_exact(rules: Rules, votes: Int, all_votes: i128, ballots: Int) {
+pub proof fn is_enough_is_exact(rules: Rules, votes: Int, all_votes: i128, ballots: Int) {
   require Int.min_value() <= votes <= Int.max_value(), 0 <= ballots <= Int.max_value()
   claim rules.is_enough(votes, all_votes, ballots)
     == is_share_enough(rules, votes, all_votes, ballots)
 }
 
-spec data Share { votes: Int, all_votes: Int, ballots: Int }
+pub spec data Share { votes: Int, all_votes: Int, ballots: Int }
 
 // A share that's enough stays so when `extra` more ballots are all for that candidate.
-proof fn own_ballots_help(rules: Rules, before: Share, after: Share, extra: Int) {
+pub proof fn own_ballots_help(rules: Rules, before: Share, after: Share, extra: Int) {
   require extra >= 0, after.votes >= before.votes + extra
   require after.all_votes <= before.all_votes + extra, after.ballots <= before.ballots + extra
   claim if is_share_enough(rules, before.votes, before.all_votes, before.ballots) {
@@ -75,7 +75,7 @@ proof fn own_ballots_help(rules: Rules, before: Share, after: Share, extra: Int)
 }
 
 // What the first `n` candidates gain between them, leaving out the one at `rank`.
-proof fn rivals_gain(votes: [Int], final: [Int], added: Int, rank: Int, n: Int) {
+pub proof fn rivals_gain(votes: [Int], final: [Int], added: Int, rank: Int, n: Int) {
   require 0 <= rank < votes.size, 0 <= n <= votes.size, final.size == votes.size
   require every i in 0..votes.size { votes[i] <= final[i] <= votes[i] + added }
   decreases n
