@@ -47,6 +47,33 @@ pub proof fn no_label_is_overturned(
   }
 }
 
+// A candidate finishes within the places and the votes that are shown for them.
+pub proof fn no_finish_is_overturned(
+  received: Returns,
+  margins: Margins,
+  ending: Ending,
+  rank: Size,
+  place: Int,
+) {
+  spec said = assess(received, margins)
+
+  require assess(received, margins) returns _
+  require is_consistent(received), can_end(received, margins, said, ending)
+  require could_place(ending, rank, safety_margin(received, margins), place)
+
+  spec is_within = said.candidates[rank].finish is some(finish)
+    and finish.best_place <= place <= finish.worst_place
+    and ending.votes[rank] <= finish.most_votes
+  claim is_within
+
+  has_a_projection(received, margins)
+  prove every now: Projection {
+    if projects(now, received, margins, said) { is_within }
+  } by {
+    guarantees.places_are_bounded(now, rank, ending, place)
+  }
+}
+
 // If the returns are consistent, whoever isn't named a winner misses the seat in some ending, when
 // ties and the margin go against them.
 pub proof fn no_winner_is_kept_waiting(received: Returns, margins: Margins, rank: Size) {

@@ -6,7 +6,7 @@ proof fn runoff_shrinks(rules: Rules, fewer: Int, more: Int) {
   claim rules.last_surviving_place(fewer) >= rules.last_surviving_place(more)
 }
 
-proof fn places_are_bounded(now: Projection, rank: Size, ending: Ending, place: Int) {
+pub proof fn places_are_bounded(now: Projection, rank: Size, ending: Ending, place: Int) {
   require is_possible(now, ending), could_place(ending, rank, now.margin, place)
   claim now.best_place(rank) <= place <= now.worst_place(rank)
 
