@@ -94,8 +94,10 @@ And of the steps before that:
 ## What's only tested
 - That `assess` hands those figures to the proved code, gives each label to the right name, and picks
   the right status. Labels are compared with a model that casts every possible ballot in small counts.
-- That advancing and eliminated come as soon as they safely can. **With a majority rule and several
-  seats they may come later,** though never after the last ballot that's allowed for is counted.
+- That advancing and eliminated come as soon as they safely can. **Under a majority rule they may
+  come later:** advancing if there are several seats, and eliminated if the threshold is a share of
+  the votes and a ballot has several, even for one seat. Neither is late once no ballots are allowed
+  for.
 - The last two kinds of hold above, and that consistent returns aren't held.
 - That the order of the feed makes no difference.
 - The count of ballots, the explanations, and that every undecided candidate has one.

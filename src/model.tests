@@ -13,6 +13,11 @@ pub const sample_rules: List<Rule> = [
   :majority(Majority { percent: 40, inclusive: true, advance_per_seat: 3 }),
 ]
 
+pub fn endings_of(now: Projection) -> List<Tally> {
+  start = Tally { votes: now.votes.map(total => Int(total)), ballots: now.ballots }
+  endings(start, now.outstanding, now.rules.votes_per_ballot)
+}
+
 pub fn endings(start: Tally, outstanding: Int, votes_per_ballot: Int) -> List<Tally> {
   var found = Set.of([start])
   for _ in 0..outstanding {
@@ -44,6 +49,17 @@ pub fn agreed_label(rules: Rules, ends: [Tally], candidate: Int, margin: Int) ->
   if fates is [only] { only } else { :undecided }
 }
 
+// Whether README.md lets a label wait for more of the count, though every ending agrees on it. The
+// size of a runoff is bounded apart from the places in it, which in these contests loses something.
+pub fn may_be_late(rules: Rules, outstanding: Int, label: Label) -> Bool {
+  :majority(majority) = rules.rule else return false
+  outstanding > 0 and match label {
+    :advancing => rules.seats > 1
+    :eliminated => rules.votes_per_ballot > 1 and majority.of == :votes
+    :elected | :undecided => false
+  }
+}
+
 // `half_votes` moves the candidate up or down the order, and is odd so that it breaks their ties.
 fn fate(rules: Rules, end: Tally, candidate: Int, half_votes: Int, error: Int) -> Label {
   var order = List.filled_by(end.votes.size, at => at)
@@ -73,8 +89,8 @@ fn passes(majority: Majority, rules: Rules, end: Tally, votes: Int) -> Bool {
     :ballots => (votes, end.ballots)
   }
 
-  needed = majority.percent.to_int(:down) * whole
-  100 * part > needed or (majority.inclusive and 100 * part == needed)
+  needed = majority.percent.units * whole
+  10_000 * part > needed or (majority.inclusive and 10_000 * part == needed)
 }
 
 // Calls `visit` with every small count of two to four candidates, under every kind of contest.
@@ -91,7 +107,7 @@ pub fn each_small_count(rule: Rule, visit: fn(Projection)) {
   }
 
   for votes in counts {
-    for (seats, votes_per_ballot) in [(1, 1), (2, 1), (2, 2), (3, 2)] {
+    for (seats, votes_per_ballot) in [(1, 1), (1, 2), (2, 1), (2, 2), (3, 2)] {
       ballots = max(votes[0], votes.sum().ceil_div(votes_per_ballot))
       for (outstanding, margin) in [(0, 0), (0, 1), (1, 0), (2, 0), (2, 1), (3, 0)] {
         visit(

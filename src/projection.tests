@@ -79,18 +79,20 @@ test "an unopposed candidate wins a plurality with no votes, but not a majority"
 test "labels match a model that casts every possible ballot" {
   set_time_limit(120s)
   model.each_small_count(each(model.sample_rules), now => {
-    start = model.Tally { votes: now.votes.map(total => Int(total)), ballots: now.ballots }
-    ends = model.endings(start, now.outstanding, now.rules.votes_per_ballot)
+    ends = model.endings_of(now)
     for rank in 0..now.votes.size {
       (label, expected) = (now.label(rank), model.agreed_label(now.rules, ends, rank, now.margin))
-
-      // With several seats, the size of a runoff is bounded apart from the places in it, so these
-      // two labels may wait for more of the count.
-      may_wait = now.rules.seats > 1
-        and now.rules.rule is :majority(_)
-        and now.outstanding > 0
-        and expected is :advancing | :eliminated
+      may_wait = model.may_be_late(now.rules, now.outstanding, expected)
       expect label == expected or (may_wait and label == :undecided)
     }
   })
+}
+
+// The last candidate needs the leader to miss the majority. But the votes that it takes to deny the
+// leader would put a second rival out of reach.
+test "with one seat and two votes on a ballot, an elimination can come late" {
+  two_votes = Rules { ..majority, votes_per_ballot: 2 }
+  now = Projection(two_votes, [6, 5, 5, 2], 9, 3, 0)
+  expect model.agreed_label(two_votes, model.endings_of(now), 3, 0) == :eliminated
+  expect now.label(3) == :undecided
 }
