@@ -1,4 +1,4 @@
-import ./contest { Contest, Majority, Primary }
+import ./contest { Base, Contest, Count, Majority, Percent, Precinct, Primary, Rule }
 import ./model
 import ./obstacles { OpenPlace }
 import ./returns { Estimate, Report }
@@ -56,6 +56,14 @@ test "a runoff can be certain before its field is" {
     == :undecided
 }
 
+// Either of the two could pass half, but not both.
+test "with several seats, a runoff can be certain before the status says so" {
+  contest = Contest { ..mayor(:majority(Majority {})), seats: 2, votes_per_ballot: 1 }
+  ends = model.endings(model.Tally { votes: [50, 50, 0], ballots: 100 }, 1, 1)
+  expect model.agreed_status(contest.rules(), ends, 0) == :runoff_certain
+  expect assess(counted(contest, report(50, 50, 0), 1), Margins {}).status == :undecided
+}
+
 test "with more seats than candidates, everyone wins" {
   expect summary(counted(Contest { ..mayor(), seats: 4 }, report(0, 0, 0), 50))
     == "won: Ann elected, Bo elected, Cy elected"
@@ -96,5 +104,105 @@ test "a single seat is labeled as the model says, whenever the corrected report 
     standing = standings.first_where(each => each.name == name) else panic("everyone is listed")
     expect standing.votes == votes[at]
     expect standing.label == model.agreed_label(contest.rules(), ends, at, margin)
+  }
+}
+
+type OneToThree = Int where 1 <= it <= 3
+type Step = Int where 0 <= it <= 5
+type Tallies = List<Few> where 1 <= it.size <= 5
+
+const thresholds: List<Percent> = [50, 40, 33.34, 66.67, 0, 100]
+
+type DrawnRule =
+  | plurality
+  | primary(advance_per_seat: OneToThree)
+  | majority(threshold: Step, of: Base, inclusive: Bool, advance_per_seat: OneToThree)
+
+fn DrawnRule.rule(self) -> Rule {
+  match self {
+    :plurality => :plurality
+    :primary(advance_per_seat) => :primary(Primary { advance_per_seat })
+    :majority(threshold, of, inclusive, advance_per_seat) =>
+      :majority(Majority { percent: thresholds[threshold], of, inclusive, advance_per_seat })
+  }
+}
+
+// The fewest ballots or votes that make up `percent` of `whole`.
+fn at_least(percent: Percent, whole: Int) -> Int {
+  var part = 0
+  while part * 10_000 < whole * percent.units { part += 1 }
+  part
+}
+
+// The model works from the drawn figures alone, in the order of the setup.
+fn expect_as_modeled(
+  contest: Contest,
+  tallies: Tallies,
+  blank: Pair,
+  upper: Pair,
+  margins: Margins,
+) {
+  rules = contest.rules()
+  votes = tallies.map(tally => Int(tally))
+  ballots = max(votes.max() else 0, votes.sum().ceil_div(rules.votes_per_ballot)) + blank
+  var returns = Returns(contest)
+  returns.add_report("North", 1, Report {
+    ballots,
+    votes: Map.of_pairs(
+      List.filled_by(votes.size, at => (contest.candidates[at], Count(votes[at])))
+    ),
+  })
+
+  returns.add_estimate("mail", 1, Estimate { lower: upper / 2, upper })
+  assessment = assess(returns, margins)
+
+  outstanding = upper + margins.extra_ballots + at_least(margins.extra_percent, upper)
+  margin = max(margins.lead_votes, at_least(margins.lead_percent, ballots + outstanding))
+  ends = model.endings(model.Tally { votes, ballots }, outstanding, rules.votes_per_ballot)
+  var is_any_late = false
+  for at, name in contest.candidates {
+    standing =
+      assessment.candidates.first_where(each => each.name == name) else panic("everyone is listed")
+    expected = model.agreed_label(rules, ends, at, margin)
+    is_late = standing.label == :undecided and model.may_be_late(rules, outstanding, expected)
+    expect standing.votes == votes[at]
+    expect standing.label == expected or is_late
+    is_any_late = is_any_late or is_late
+  }
+
+  // A late label keeps the status waiting too.
+  status = model.agreed_status(rules, ends, margin)
+  may_wait = status == :runoff_certain and rules.seats > 1 and outstanding > 0
+  expect assessment.status == status
+    or (may_wait and assessment.status == :undecided)
+    or (is_any_late and status == :field_set and assessment.status is :runoff_certain | :undecided)
+}
+
+test "any contest, with any margins, gets the model's labels and status" (
+  rule: DrawnRule,
+  votes_per_ballot: OneToThree?,
+  tallies: Tallies,
+  blank: Pair,
+  upper: Pair,
+) {
+  set_time_limit(120s)
+  contest = Contest {
+    seats: each(1, 2, 3),
+    votes_per_ballot,
+    rule: rule.rule(),
+    candidates: ["Ann", "Bo", "Cy", "Di", "Ed"][..tallies.size].map(name => "{name}"),
+    methods: ["mail"],
+    precincts: Map.of_pairs([("North", Precinct {})]),
+  }
+
+  for margins in [
+    Margins {},
+    Margins { extra_ballots: 1 },
+    Margins { extra_percent: 50 },
+    Margins { lead_votes: 1 },
+    Margins { lead_percent: 12.5 },
+    Margins { extra_ballots: 1, extra_percent: 0.01, lead_votes: 1, lead_percent: 10 },
+  ] {
+    expect_as_modeled(contest, tallies, blank, upper, margins)
   }
 }

@@ -1,5 +1,6 @@
 // A slow model for the tests. It casts the outstanding ballots one at a time in every possible way,
 // and runs the election to its end for each.
+import ./assessment { Status }
 import ./contest { Majority, Primary, Rule, Rules, Total }
 import ./projection { Label, Projection }
 
@@ -47,6 +48,22 @@ pub fn agreed_label(rules: Rules, ends: [Tally], candidate: Int, margin: Int) ->
   }
 
   if fates is [only] { only } else { :undecided }
+}
+
+// The status that all of the endings bear out.
+pub fn agreed_status(rules: Rules, ends: [Tally], margin: Int) -> Status {
+  labels = List.filled_by(ends[0].votes.size, at => agreed_label(rules, ends, at, margin))
+  if not labels.has(:undecided) {
+    return if labels.has(:advancing) { :field_set } else { :won }
+  }
+
+  :majority(majority) = rules.rule else return :undecided
+  is_runoff = ends.all(end => {
+    passing = end.votes.count(votes => passes(majority, rules, end, votes + margin))
+    passing < rules.seats and passing < end.votes.size
+  })
+
+  if is_runoff { :runoff_certain } else { :undecided }
 }
 
 // Whether README.md lets a label wait for more of the count, though every ending agrees on it. The
