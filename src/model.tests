@@ -78,7 +78,7 @@ pub fn may_be_late(rules: Rules, outstanding: Int, label: Label) -> Bool {
 }
 
 // `half_votes` moves the candidate up or down the order, and is odd so that it breaks their ties.
-fn fate(rules: Rules, end: Tally, candidate: Int, half_votes: Int, error: Int) -> Label {
+pub fn fate(rules: Rules, end: Tally, candidate: Int, half_votes: Int, error: Int) -> Label {
   var order = List.filled_by(end.votes.size, at => at)
   order.sort_by(at => -2 * end.votes[at] - if at == candidate { half_votes } else { 0 })
   place = order.find(candidate) else panic("everyone is in the order")
@@ -100,7 +100,7 @@ fn fate(rules: Rules, end: Tally, candidate: Int, half_votes: Int, error: Int) -
   }
 }
 
-fn passes(majority: Majority, rules: Rules, end: Tally, votes: Int) -> Bool {
+pub fn passes(majority: Majority, rules: Rules, end: Tally, votes: Int) -> Bool {
   (part, whole) = match majority.of {
     :votes => (votes * rules.votes_per_ballot, end.votes.sum())
     :ballots => (votes, end.ballots)

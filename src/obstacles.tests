@@ -74,3 +74,55 @@ test "every undecided candidate has a reason, and nobody else does" {
     }
   })
 }
+
+// The doubt that the endings leave about whether a candidate finishes in the top `place`.
+fn modeled_doubt(ends: [model.Tally], rank: Int, place: Int, margin: Int) -> Doubt? {
+  for (doubt, slack) in [(Doubt.reversal, -1), (:tie, 0), (Doubt.margin, margin)] {
+    can_change_sides = ends.any(end => {
+      own = end.votes[rank]
+      rivals = end.votes[..rank] + end.votes[rank + 1..]
+      if rank < place {
+        rivals.count(votes => votes >= own - slack) >= place
+      } else {
+        rivals.count(votes => votes > own + slack) < place
+      }
+    })
+
+    if can_change_sides { return doubt }
+  }
+
+  none
+}
+
+// The fewest votes to gain for which no ending misses the threshold.
+fn modeled_need(now: Projection, ends: [model.Tally], rank: Int) -> Int? {
+  :majority(majority) = now.rules.rule else panic("only a majority has a threshold")
+  misses =
+    ends.filter(end => not model.passes(majority, now.rules, end, end.votes[rank] - now.margin))
+  needed = misses.map(end => end.votes[rank] - now.votes[rank] + 1).max() else 0
+  if needed <= now.outstanding { needed } else { none }
+}
+
+test "each reason is borne out by a model that casts every possible ballot" {
+  set_time_limit(120s)
+  model.each_small_count(each(model.sample_rules), now => {
+    ends = model.endings_of(now)
+    for rank in 0..now.votes.size {
+      for obstacle in find(now, candidates[..now.votes.size], rank) {
+        match obstacle {
+          :open_place(open) =>
+            expect open.doubt == modeled_doubt(ends, rank, open.place, now.margin)
+          :threshold_unsure(needed) =>
+            expect needed.map(ballots => Int(ballots)) == modeled_need(now, ends, rank)
+          :rival_may_win_outright(rival) => {
+            at = candidates.find(rival) else panic("a rival is a candidate")
+            expect at != rank
+            expect ends.any(
+              end => model.fate(now.rules, end, at, 2 * now.margin + 1, now.margin) == :elected
+            )
+          }
+        }
+      }
+    }
+  })
+}
