@@ -223,3 +223,11 @@ test "each status has its own words, in text and in JSON" with scenarios {
       == json.encode(status)
   })
 }
+
+test "a precinct that's still out isn't shown as reporting" with scenarios {
+  lines = [FeedLine { office: :mayor, source: :north, revision: 1, figures: [3, 2, 1] }]
+  with_two_contests(() => {
+    expect printed("setup", lines).lines()[1] == "  6 ballots counted, from 1 of 2 precincts."
+    expect printed("--json setup", lines).contains(`"precincts_reporting":1,"precincts":2,`)
+  })
+}
