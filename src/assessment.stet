@@ -75,6 +75,9 @@ pub fn assess(received: Returns, margins: Margins) -> Assessment {
 
   var candidates =
     received.contest.candidates.map(name => Standing { name, votes: received.votes(name) })
+
+  // Stating what's sorted keeps the proof about the names quick.
+  prove candidates.map(each => each.name) == received.contest.candidates
   candidates.sort_by(standing => -standing.votes)
 
   var assessment = Assessment {
@@ -106,6 +109,8 @@ pub fn assess(received: Returns, margins: Margins) -> Assessment {
     }
   }
 
+  // Labeling leaves the names where they were.
+  prove assessment.candidates.map(each => each.name) == names
   assessment.allowance = Allowance { estimate, outstanding, margin }
   assessment.status = status(now, assessment.candidates)
   prove is_read_from(assessment, now, received.contest.rules())

@@ -2,7 +2,7 @@
 part lemmas/reasons
 
 import ./contest { Total }
-import ./guarantees { Ending, Share, is_possible, meets_threshold }
+import ./guarantees { Ending, is_possible, meets_threshold }
 import ./projection { Projection }
 import ./reach { most_reaching }
 
@@ -150,7 +150,6 @@ fn ballots_needed(now: Projection, rank: Size) -> Total? {
   claim now.must_have_enough(now.votes[rank]) or is_needed(now, rank, result)
 
   votes = now.votes[rank]
-  proof is_sure_with_is_exact(now, rank, now.outstanding)
   if not is_sure_with(now, votes, now.outstanding) { return none }
 
   var too_few = -1, enough = now.outstanding
@@ -162,7 +161,7 @@ fn ballots_needed(now: Projection, rank: Size) -> Total? {
     if is_sure_with(now, votes, middle) { enough = middle } else { too_few = middle }
   }
 
-  prove is_sure_with(now, votes, 0) == now.must_have_enough(votes)
+  // The search's test is exact, so what it found on each side holds of the real endings.
   proof is_sure_with_is_exact(now, rank, enough)
   proof is_sure_with_is_exact(now, rank, max(too_few, 0))
   enough

@@ -91,8 +91,6 @@ pub proof fn no_winner_is_kept_waiting(received: Returns, margins: Margins, rank
     }
   } by {
     guarantees.no_winner_is_kept_waiting(now, rank)
-    losing_ending(now, received, margins, said, rank, guarantees.rivals_catch_up(now, rank))
-    losing_ending(now, received, margins, said, rank, guarantees.rivals_take_all(now, rank))
   }
 }
 

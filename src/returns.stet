@@ -1,6 +1,6 @@
 // What has come in for one contest: each precinct's latest report, and the latest estimates.
 import ./contest { Contest, Count, Total }
-import ./latest { Latest, a_repeat_is_ignored, order_is_ignored }
+import ./latest { Latest }
 
 // All that a precinct has counted so far, and not what it has added since its last report.
 pub data Report { ballots: Count, votes: Map<Text, Count> }
@@ -102,9 +102,6 @@ pub proof fn reports_come_in_any_order(
 ) {
   claim start.after(a.0, a.1).after(b.0, b.1) == start.after(b.0, b.1).after(a.0, a.1)
   claim start.after(a.0, a.1).after(a.0, a.1) == start.after(a.0, a.1)
-
-  order_is_ignored(start, a, b)
-  a_repeat_is_ignored(start, a.0, a.1)
 }
 
 pub proof fn estimates_come_in_any_order(
@@ -114,9 +111,6 @@ pub proof fn estimates_come_in_any_order(
 ) {
   claim start.after(a.0, a.1).after(b.0, b.1) == start.after(b.0, b.1).after(a.0, a.1)
   claim start.after(a.0, a.1).after(a.0, a.1) == start.after(a.0, a.1)
-
-  order_is_ignored(start, a, b)
-  a_repeat_is_ignored(start, a.0, a.1)
 }
 
 fn votes_in(latest: Latest<Report>, candidate: Str) -> Count {

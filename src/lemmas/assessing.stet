@@ -1,21 +1,6 @@
 // Why an assessment says what a projection of its returns does, and what its status means.
 part of published
 
-proof fn losing_ending(
-  now: Projection,
-  received: Returns,
-  margins: Margins,
-  said: Assessment,
-  rank: Size,
-  ending: Ending,
-) {
-  require projects(now, received, margins, said)
-  claim if guarantees.is_possible(now, ending)
-      and guarantees.loses(now.rules, ending, rank, now.margin) {
-    may_lose(received, margins, said, rank)
-  }
-}
-
 spec fn projects(now: Projection, received: Returns, margins: Margins, said: Assessment) -> Bool {
   is_read_from(said, now, received.contest.rules())
     and now.votes == said.candidates.map(standing => received.exact_votes(standing.name))
@@ -32,10 +17,6 @@ proof fn has_a_projection(received: Returns, margins: Margins) {
 
   prove every now: Projection {
     if is_read_from(said, now, received.contest.rules()) { projects(now, received, margins, said) }
-  } by {
-    prove now.outstanding == most_outstanding(received, margins)
-    prove now.margin == safety_margin(received, margins)
-    prove now.votes == said.candidates.map(standing => received.exact_votes(standing.name))
   }
 }
 
@@ -57,11 +38,6 @@ proof fn status_follows_labels(now: Projection, said: Assessment) {
   claim status_fits(now, said)
 
   seats = min(now.rules.seats, said.candidates.size)
-  prove every rank in 0..now.votes.size {
-    if now.label(rank) == :elected { rank < seats }
-  } by {
-    guarantees.winners_fit_the_seats(now, rank)
-  }
 
   prove every rank in 0..seats { now.label(rank) != :eliminated } by {
     a_leader_survives(now, rank)
@@ -80,9 +56,6 @@ proof fn winners_come_first(candidates: [Standing], seats: Int) {
   require every rank in seats..candidates.size { candidates[rank].label != :elected }
   claim (candidates.count(standing => standing.label == :elected) == seats)
     == every rank in 0..seats { candidates[rank].label == :elected }
-
-  prove candidates == candidates[..seats] + candidates[seats..]
-  prove candidates[seats..].count(standing => standing.label == :elected) == 0
 }
 
 proof fn a_leader_survives(now: Projection, rank: Size) {

@@ -2,7 +2,7 @@
 part of guarantees
 
 // The nearest rivals get just enough votes to come within the margin.
-pub spec fn rivals_catch_up(now: Projection, rank: Int) -> Ending {
+spec fn rivals_catch_up(now: Projection, rank: Int) -> Ending {
   target = (now.votes.get(rank) else 0) - now.margin
   lifted = most_reaching(now.votes, target, now.outstanding, now.rules.votes_per_ballot)
   Ending {
@@ -31,7 +31,7 @@ proof fn raising_costs_the_shortfall(votes: [Int], target: Int) {
 }
 
 // Every outstanding ballot is cast for as many rivals as it may name.
-pub spec fn rivals_take_all(now: Projection, rank: Int) -> Ending {
+spec fn rivals_take_all(now: Projection, rank: Int) -> Ending {
   rivals = min(now.rules.votes_per_ballot, now.votes.size - 1)
   Ending {
     votes: boosted(now.votes, rank, rivals, now.outstanding),

@@ -59,8 +59,6 @@ proof fn is_sure_with_is_exact(now: Projection, rank: Size, gained: Total) {
     prove every ending: Ending { not falls_short(now, rank, gained, ending) } by {
       taking_the_rest_is_worst(now, rank, gained, ending)
     }
-  } else {
-    prove falls_short(now, rank, gained, worst)
   }
 }
 
@@ -137,22 +135,9 @@ proof fn taking_the_rest_is_worst(now: Projection, rank: Size, gained: Total, en
     extra = ending.votes[rank] - now.votes[rank] - gained
     guarantees.rivals_gain(now.votes, ending.votes, added, rank, now.votes.size)
     scaling_keeps_order(added, now.outstanding, now.votes.size - 1)
-    scaling_keeps_order(added, now.outstanding, now.rules.votes_per_ballot)
+
+    // Any votes beyond those of the worst ending are the candidate's own, which can only help.
     prove ending.votes.sum() <= least.votes.sum() + extra
-
-    worst = Share {
-      votes: now.votes[rank] + gained - now.margin,
-      all_votes: least.votes.sum(),
-      ballots: least.ballots,
-    }
-
-    actual = Share {
-      votes: worst.votes + extra,
-      all_votes: ending.votes.sum(),
-      ballots: ending.ballots,
-    }
-
-    guarantees.own_ballots_help(now.rules, worst, actual, extra)
   }
 }
 
@@ -164,9 +149,8 @@ proof fn may_be_elected_is_exact(now: Projection, rank: Size) {
   most = now.votes[rank] + now.outstanding
   votes = now.votes.map(total => Int(total)).with_item_at(rank, most)
   best = Ending { votes, ballots: now.ballots + now.outstanding }
-  prove votes.sum() == now.all_votes + now.outstanding
-  prove is_possible(now, best)
-  prove 1 + votes.count(total => total > most + now.margin) == now.best_place(rank)
   guarantees.is_enough_is_exact(now.rules, most + now.margin, votes.sum(), best.ballots)
-  prove guarantees.wins(now.rules, best, rank, now.margin)
+
+  // This is the ending that `can_win` asks for.
+  prove is_possible(now, best) and guarantees.wins(now.rules, best, rank, now.margin)
 }

@@ -63,10 +63,10 @@ pub proof fn is_enough_is_exact(rules: Rules, votes: Int, all_votes: i128, ballo
     == is_share_enough(rules, votes, all_votes, ballots)
 }
 
-pub spec data Share { votes: Int, all_votes: Int, ballots: Int }
+spec data Share { votes: Int, all_votes: Int, ballots: Int }
 
 // A share that's enough stays so when `extra` more ballots are all for that candidate.
-pub proof fn own_ballots_help(rules: Rules, before: Share, after: Share, extra: Int) {
+proof fn own_ballots_help(rules: Rules, before: Share, after: Share, extra: Int) {
   require extra >= 0, after.votes >= before.votes + extra
   require after.all_votes <= before.all_votes + extra, after.ballots <= before.ballots + extra
   claim if is_share_enough(rules, before.votes, before.all_votes, before.ballots) {
