@@ -12,7 +12,7 @@
 
 ## Rules that must always hold
 1. Nobody is named a winner if the outstanding ballots could still overturn it. The same goes for
-   advancing and for being eliminated.
+   advancing, for being eliminated and for a contest's status.
 2. A possible tie at the deciding place stays undecided.
 3. Totals are exact. A precinct counts once, by its latest report, in whatever order reports arrive.
 4. Nothing is called in a contest whose returns contradict themselves, or that lacks an estimate.

@@ -75,33 +75,56 @@ as [demo/library.stet](demo/library.stet) does. For an election, a `Desk` (src/d
 setup and the feed's updates. Holds and obstacles come back as data, and print as sentences.
 
 ## What's proved
-Given a contest's totals, its most outstanding ballots and its margin (src/guarantees.stet):
+The proofs run from the setup and the updates, once they've been read, to the assessments that are
+about to be printed. An *ending* is any way of casting up to the ballots that are allowed for, with
+any winner of a tie, and with each gap within the margin going either way.
 
-- No label but undecided can be overturned, however those ballots are cast, whoever wins a tie, and
-  whichever way a gap within the margin goes. So a possible tie at the deciding place is undecided,
-  and there are never more winners than seats.
-- A candidate who isn't named a winner really could miss the seat, or come within the margin of that.
+**The calls** (src/published.stet, src/guarantees.stet)
+- The label beside a name is undecided, or else it's what happens to that candidate in every ending.
+  So a possible tie at the deciding place is undecided, and there are never more winners than seats.
+- Unless the contest is held, a candidate who isn't named a winner misses the seat in some ending.
+- No ending overturns a status. If it's `won`, today's leaders take the seats and nobody advances. If
+  it's `field_set`, someone advances and every label stands. If it's `runoff_certain`, a seat is left
+  for a runoff. It's `won` or `field_set` as soon as nobody is undecided.
+- A candidate finishes within the places and the votes that are shown.
 
-And of the steps before that:
+**The figures behind them** (src/assessment.stet, src/returns.stet, src/holds.stet, src/desk.stet)
+- Every candidate is listed once. Their votes, and the count of ballots, are the exact sums of the
+  current reports of the contest's precincts.
+- The ballots allowed for and the margin are just what the table of margins says, no more and no less.
+- A contest is held, with everyone undecided, if and only if something in the list of holds is so.
+- An update changes only the precinct or method that it names, in the contest that it names. It's
+  refused, and changes nothing, just when the setup has no such name.
+- A higher revision replaces a report or an estimate, a lower one changes nothing, and a different one
+  of the same revision is disputed. Two for the same precinct or method leave the same figures in
+  either order, and a repeat changes nothing.
 
-- A total is the exact sum of the precincts' current reports. A higher revision replaces a report,
-  and a lower one changes nothing.
-- A missing, disputed or upside-down estimate, or a disputed or impossible report, leaves everyone in
-  the contest undecided.
-- The ballots allowed for are at least the upper estimates plus the extras, and the margin is at
-  least what the newsroom asked for.
+**The explanations** (src/obstacles.stet)
+- Unless the contest is held, every undecided candidate has a reason, and nobody else does.
+- "Needs 339 of the outstanding ballots" is exact: gaining 339 clears the threshold and the margin in
+  every ending, and gaining 338 doesn't. If there's no figure, not even all of them would.
+- "Leads" or "trails" gives the real gap to the rival just across that place, by name. A rival who
+  "could still win outright" does in some ending.
+
+These cover the runs that finish. Sums are checked against overflow as the program runs, and one above
+10^18 would stop it before it prints. What counts as winning is defined by `outcome` in
+src/guarantees.stet, so read that against your state's law.
 
 ## What's only tested
-- That `assess` hands those figures to the proved code, gives each label to the right name, and picks
-  the right status. Labels are compared with a model that casts every possible ballot in small counts.
-- That advancing and eliminated come as soon as they safely can. **Under a majority rule they may
-  come later:** advancing if there are several seats, and eliminated if the threshold is a share of
-  the votes and a ballot has several, even for one seat. Neither is late once no ballots are allowed
-  for.
-- The last two kinds of hold above, and that consistent returns aren't held.
-- That the order of the feed makes no difference.
-- The count of ballots, the explanations, and that every undecided candidate has one.
-- Reading and writing. The ranges of numbers are checked as they're read. test/large.py runs 200,000
-  precincts with a correction for each, and a ballot of 2,000 candidates.
+Labels, statuses and reasons are compared with a model that casts every possible ballot in small
+counts, and so is the command's JSON for generated feeds.
+
+- That the other calls come as soon as they safely can. **Under a majority rule these can be late,**
+  though not once no more ballots are allowed for:
+  - advancing and `runoff_certain`, if there are several seats
+  - eliminated, if the threshold is a share of the votes and a ballot may cast several, even for one
+    seat
+  - `field_set`, while it waits for one of those labels.
+- Which reasons are given, and whether the doubt is a reversal, a tie or the margin.
+- Which holds are listed, and the figures in them.
+- That the order of a whole feed makes no difference to the totals and the calls.
+- The count of precincts reporting, and that candidates with equal votes keep the setup's order.
+- Reading, wording and writing, and the exit codes. The ranges of numbers are checked as they're read.
+  test/large.py runs 200,000 precincts with a correction for each, and a ballot of 2,000 candidates.
 
 Nothing can check that the upper estimates are high enough. That's what the extra ballots are for.
