@@ -1,5 +1,4 @@
 // These tests run the real main on a simulated machine.
-import arrays
 import json
 import server/scenarios { CommandResult, run_command }
 import ./contest { Majority, Rules }
@@ -201,20 +200,15 @@ test "any feed is printed as the model says, in either order and with repeats" (
 }
 
 test "each status has its own words, in text and in JSON" with scenarios {
-  (figures, upper, status, headline) = each(
-    ([5, 1, 1], 1, "won", "won"),
-    ([5, 5, 2], 1, "field_set", "the field for the next round is set"),
-    ([4, 4, 4], 1, "runoff_certain", "going to a runoff, with its field still open"),
-    ([5, 4, 1], 1, "undecided", "not ready to call"),
-    ([5, 1, 1], 0, "held", "on hold"),
+  (ann, bo, cy, upper, status, headline) = each(
+    (5, 1, 1, 1, "won", "won"),
+    (5, 5, 2, 1, "field_set", "the field for the next round is set"),
+    (4, 4, 4, 1, "runoff_certain", "going to a runoff, with its field still open"),
+    (5, 4, 1, 1, "undecided", "not ready to call"),
+    (5, 1, 1, 0, "held", "on hold"),
   )
   lines = [
-    FeedLine {
-      office: :mayor,
-      source: :north,
-      revision: 1,
-      figures: arrays.map(figures, n => Few(n)),
-    },
+    FeedLine { office: :mayor, source: :north, revision: 1, figures: [ann, bo, cy] },
     FeedLine { office: :mayor, source: :mail, revision: 1, figures: [upper, 0, 0] },
   ]
   with_two_contests(() => {
