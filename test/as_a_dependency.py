@@ -1,0 +1,70 @@
+#!/usr/bin/env python3
+"""Adds the library to a newsroom's own program, and calls it from there."""
+import pathlib
+import subprocess
+import tempfile
+
+LIBRARY = pathlib.Path(__file__).resolve().parent.parent
+
+CALLER = r"""
+import newsroom/callrace { Contest, Desk, Estimate, Margins, Precinct, Report, Returns }
+
+fn one_contest() {
+  var mayor = Returns(Contest {
+    seats: 1,
+    rule: :plurality,
+    candidates: ["Ann", "Bo"],
+    methods: ["mail"],
+    precincts: Map.of_pairs([("North", Precinct {})]),
+  })
+
+  votes = Map<Text, callrace.Count>.of_pairs([("Ann", 600), ("Bo", 400)])
+  mayor.add_report("North", 1, Report { ballots: 1000, votes })
+  mayor.add_estimate("mail", 1, Estimate { lower: 50, upper: 200 })
+  for obstacle in callrace.assess(mayor, Margins {}).candidates[0].obstacles {
+    if obstacle is :open_place(open) { Console.print("{open.lead}: {obstacle}") }
+  }
+}
+
+fn an_election() {
+  var desk = Desk(callrace.read_setup(
+    `{"margins": {}, "contests": {"Clerk": {"seats": 1, "rule": {"type": "plurality"},`
+      + `"candidates": ["Cy"], "methods": ["mail"], "precincts": {}}}}`
+  ))
+  for hold in desk.assess("Clerk").holds {
+    if hold is :method(method, :missing) { Console.print("{method}: {hold}") }
+  }
+
+  desk.apply(callrace.read_update(
+    `{"type": "estimate", "contest": "Clerk", "method": "mail", "revision": 1, "lower": 0,`
+      + `"upper": 9}`
+  ))
+  Console.print(desk.assess("Clerk").status.name)
+  _ = desk.assess("Judge") catch callrace.Unknown(unknown) { Console.print("{unknown}") }
+}
+
+fn main() {
+  one_contest()
+  an_election()
+}
+"""
+
+EXPECTED = """\
+200: Leads Bo by 200 for first place, and it could end in a tie.
+mail: The estimate for mail is missing.
+won
+there's no contest "Judge"
+"""
+
+with tempfile.TemporaryDirectory() as project:
+    def stet(*arguments):
+        run = subprocess.run(["stet", *arguments], cwd=project, capture_output=True, text=True,
+                             timeout=300)
+        assert run.returncode == 0, run.stdout + run.stderr
+        return run.stdout
+
+    stet("new", ".", "tool", "empty")
+    stet("add", LIBRARY, "newsroom/callrace")
+    pathlib.Path(project, "src/main.stet").write_text(CALLER)
+    printed = stet("run", "src/main.stet")
+    assert printed == EXPECTED, printed
