@@ -1,7 +1,4 @@
-import /src/contest { Contest, Precinct }
-import /src/margins { Margins }
-import /src/assessment { assess }
-import /src/returns { Estimate, Report, Returns }
+import callrace { Contest, Estimate, Margins, Precinct, Report, Returns, assess }
 
 fn main() {
   var mayor = Returns(Contest {

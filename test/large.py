@@ -3,6 +3,7 @@
 import json
 import os
 import subprocess
+import tempfile
 
 
 def contest(candidates, precincts, seats=1, rule="plurality"):
@@ -53,6 +54,8 @@ def test_the_largest_counts_are_exact():
         assert (leader["votes"], leader["label"]) == (1000 * most, label)
 
 
-test_every_precinct_of_a_nation_is_corrected()
-test_a_very_long_ballot_is_explained()
-test_the_largest_counts_are_exact()
+with tempfile.TemporaryDirectory() as folder:
+    os.chdir(folder)
+    test_every_precinct_of_a_nation_is_corrected()
+    test_a_very_long_ballot_is_explained()
+    test_the_largest_counts_are_exact()

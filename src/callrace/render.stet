@@ -1,9 +1,8 @@
 // Writes assessments as text for people, or as JSON for a map.
+import callrace { Allowance, Assessment, Finish, Label, Standing, Status }
 import json { Json }
 import printf
 import unicode
-import ./assessment { Allowance, Assessment, Finish, Standing, Status }
-import ./projection { Label }
 
 pub fn as_text(assessments: Map<Text, Assessment>) -> Text {
   assessments.map((name, assessment) => contest_text(name, assessment)).join("\n")

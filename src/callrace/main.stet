@@ -1,13 +1,12 @@
 // callrace [--json] SETUP [FEED]
 //
 // Exits with 2 if any input can't be used, and with 3 if output was lost.
+import callrace { Desk, Unknown }
 import cli
 import io
 import json
 import system
-import ./desk { Desk }
 import ./render
-import ./returns { Unknown }
 
 // Labels each candidate in the contests of SETUP, by the reports and estimates in FEED, or on
 // standard input if there's no FEED.
@@ -23,7 +22,7 @@ type BadInput { message: Text }
 
 fn open_desk(setup: cli.File) -> Desk {
   contents = io.read(setup.path()) catch e { fail BadInput { message: "{e}" } }
-  Desk(desk.read_setup(contents) catch e {
+  Desk(callrace.read_setup(contents) catch e {
     fail BadInput { message: "setup: {e.public_message()}" }
   })
 }
@@ -34,7 +33,7 @@ fn read_feed(edit election: Desk, feed: cli.File?) {
   io.reader_or_stdin(feed?.path()).each_line(line => {
     line_number += 1
     if line.trim().is_empty() { return }
-    election.apply(desk.read_update(line)) catch e {
+    election.apply(callrace.read_update(line)) catch e {
       reason = match e {
         json.Error(unreadable) => unreadable.public_message()
         Unknown(unknown) => "{unknown}"

@@ -1,12 +1,12 @@
 // These tests run the real main on a simulated machine.
 import json
 import server/scenarios { CommandResult, run_command }
-import ./contest { Majority, Rules }
-import ./model
+import ../contest { Majority, Rules }
+import ../model
 
-const setup: Str = embed "../demo/setup.json"
-const feed: Str = embed "../demo/feed.jsonl"
-const expected: Str = embed "../demo/expected.txt"
+const setup: Str = embed "../../demo/setup.json"
+const feed: Str = embed "../../demo/feed.jsonl"
+const expected: Str = embed "../../demo/expected.txt"
 
 fn with_tool(scene: fn()) {
   scenarios.run(main, autostart: false, files: [("setup", setup), ("feed", feed)], scene)
