@@ -7,9 +7,9 @@ library with a small command.
 
 ## The command
 
-    stet build
-    tmp/main demo/setup.json demo/feed.jsonl
-    tmp/main --json demo/setup.json < demo/feed.jsonl
+    stet build src/callrace/main.stet -o tmp/callrace
+    tmp/callrace demo/setup.json demo/feed.jsonl
+    tmp/callrace --json demo/setup.json < demo/feed.jsonl
 
 The first run prints [demo/expected.txt](demo/expected.txt), which begins:
 
@@ -70,9 +70,12 @@ and Hale is elected. A contest is held, with every candidate undecided, while:
 - the count and the lower estimates exceed the contest's registered voters, if all of those are known.
 
 ## The library
-For one contest, fill a `Returns` (src/returns.stet) and pass it to `assess` (src/assessment.stet),
-as [demo/library.stet](demo/library.stet) does. For an election, a `Desk` (src/desk.stet) takes the
-setup and the feed's updates. Holds and obstacles come back as data, and print as sentences.
+In your own project, run `stet add DIR newsroom/callrace`, where DIR is this folder, and write
+`import newsroom/callrace`. [callrace.stet](callrace.stet) lists what it offers.
+
+For one contest, fill a `Returns` and pass it to `assess`, as [demo/library.stet](demo/library.stet)
+does. For an election, a `Desk` takes the setup and the feed's updates, which `read_setup` and
+`read_update` get from JSON. Holds and obstacles come back as data, and print as sentences.
 
 ## What's proved
 The proofs run from the setup and the updates, once they've been read, to the assessments that are

@@ -79,7 +79,7 @@ pub data Contest {
   precincts: Map<Text, Precinct>,
 }
 
-pub fn Contest.rules(self) -> Rules {
+internal fn Contest.rules(self) -> Rules {
   claim result.seats == @seats and result.rule == @rule
   claim result.votes_per_ballot == (@votes_per_ballot else @seats)
 

@@ -1,4 +1,4 @@
-// The library's front door: every contest of one election, fed with updates.
+// Every contest of one election, fed with updates.
 import json { Json }
 import ./assessment { Assessment, assess }
 import ./contest { Contest, Count }
@@ -42,7 +42,7 @@ pub fn Desk.new(setup: Setup) -> Desk {
 }
 
 // Fails with Unknown, and changes nothing, if the setup has no such contest, precinct or method.
-pub fn Desk.apply(edit self, take update: Update) {
+pub fn Desk.apply(edit self, take update: Update) fails Unknown {
   spec name = contest_of(old update)
   spec before = (old @contests).get(name)
   claim fails == not (before is some(received) and has_source(received.contest, old update))
@@ -102,7 +102,7 @@ spec fn records(was: Returns, now: Returns, update: Update) -> Bool {
     }
 }
 
-pub fn Desk.assess(self, contest: Str) -> Assessment {
+pub fn Desk.assess(self, contest: Str) -> Assessment fails Unknown {
   claim fails == not @contests.has(contest)
   claim if succeeds { identical(result, assess(@contests[contest], @margins)) }
 

@@ -12,7 +12,7 @@ pub data Margins {
 }
 
 // The most outstanding ballots that a call has to allow for.
-pub fn Margins.padded(self, upper: Total) -> Total {
+internal fn Margins.padded(self, upper: Total) -> Total {
   // It's enough, and one ballot fewer wouldn't be, so no call waits longer than the newsroom asked.
   claim @is_enough_padding(upper, result) and not @is_enough_padding(upper, result - 1)
   claim result >= upper + @extra_ballots
@@ -21,7 +21,7 @@ pub fn Margins.padded(self, upper: Total) -> Total {
 }
 
 // The largest gap, in votes, that's still too close to call.
-pub fn Margins.too_close(self, most_ballots: Total) -> Total {
+internal fn Margins.too_close(self, most_ballots: Total) -> Total {
   claim @is_wide_enough(most_ballots, result) and not @is_wide_enough(most_ballots, result - 1)
 
   max(@lead_votes, share(@lead_percent, most_ballots))

@@ -52,7 +52,8 @@ pub fn Returns.estimate(self, method: Str) -> Latest<Estimate> {
 
 // A report that contradicts itself is kept all the same. Refusing it would leave the figures that
 // it was sent to correct in use.
-pub fn Returns.add_report(edit self, precinct: Str, revision: Count, take report: Report) {
+pub fn Returns.add_report(edit self, precinct: Str, revision: Count, take report: Report)
+    fails Unknown {
   claim fails == not (old @contest).precincts.has(precinct)
   claim if fails { identical(self, old self) }
   claim if succeeds {
@@ -76,7 +77,8 @@ pub fn Returns.add_report(edit self, precinct: Str, revision: Count, take report
   @reports[precinct] = @report(precinct).after(revision, report)
 }
 
-pub fn Returns.add_estimate(edit self, method: Str, revision: Count, estimate: Estimate) {
+pub fn Returns.add_estimate(edit self, method: Str, revision: Count, estimate: Estimate)
+    fails Unknown {
   claim fails == not (old @contest).methods.has(method)
   claim if fails { identical(self, old self) }
   claim if succeeds {
