@@ -46,12 +46,13 @@ labels, even for held contests, with 2 if any input can't be used, and with 3 if
   `advance_per_seat` (2) go to a runoff.
 - `{"type": "primary"}`: nobody is elected, and `advance_per_seat` (2) advance for each seat.
 
-Each margin is 0 unless it's given. Percentages have up to two decimal places, and round up.
+Each margin is 0 unless it's given. Percentages have up to two decimal places, and the ballots or
+votes that they come to are rounded up.
 
 | Margin | Meaning |
 |-|-|
 | `extra_ballots`, `extra_percent` | Both are added to the sum of the upper estimates |
-| `lead_votes`, `lead_percent` | Even at worst, the gap to a rival or to the threshold has to exceed both. The percentage is of the most ballots that the contest could end with |
+| `lead_votes`, `lead_percent` | The larger is the margin. Even at worst, the gap to a rival has to exceed it, and a total that's off by that much has to stay on its side of the threshold. The percentage is of the most ballots that the contest could end with |
 
 ### The feed
 Each line is a precinct's whole count so far, or an estimate of the ballots that no report includes:

@@ -70,6 +70,14 @@ test "a lead or a majority has to clear the margin" {
   expect labels(majority, [55, 35, 10], 0, margin: 5) == "undecided undecided eliminated"
 }
 
+test "a call stands if an error of the whole margin wouldn't cross the threshold" {
+  at_least_40 = rules(:majority(Majority { percent: 40, inclusive: true }))
+  expect labels(at_least_40, [45, 30, 25], 0, margin: 5) == "elected eliminated eliminated"
+  expect labels(at_least_40, [45, 30, 25], 0, margin: 6) == "undecided undecided undecided"
+  expect labels(majority, [45, 35, 20], 0, margin: 5) == "advancing advancing eliminated"
+  expect labels(majority, [45, 35, 20], 0, margin: 6) == "undecided undecided eliminated"
+}
+
 test "an unopposed candidate wins a plurality with no votes, but not a majority" {
   expect labels(plurality, [0], 100) == "elected"
   expect labels(majority, [0], 100) == "undecided"
