@@ -130,5 +130,8 @@ counts, and so is the command's JSON for generated feeds.
 - The count of precincts reporting, and that candidates with equal votes keep the setup's order.
 - Reading, wording and writing, and the exit codes. The ranges of numbers are checked as they're read.
   test/large.py runs 200,000 precincts with a correction for each, and a ballot of 2,000 candidates.
+  test/as_a_dependency.py adds the library to another project, and calls it there.
 
-Nothing can check that the upper estimates are high enough. That's what the extra ballots are for.
+**Every call rests on the upper estimates,** and nothing checks that they're high enough. They have to
+cover each precinct that hasn't reported, and any ballots that a correction withdraws to count again,
+so raise them before you send such a correction. The extra ballots only allow for a small error.
