@@ -225,3 +225,66 @@ test "a precinct that's still out isn't shown as reporting" with scenarios {
     expect printed("--json setup", lines).contains(`"precincts_reporting":1,"precincts":2,`)
   })
 }
+
+// A leads by 600 to 400 in West. `others` are the precincts after it, and `upper` is the estimate.
+data Race { others: Text, margins: Text = "", upper: Int = 1, reports: List<Text> = [] }
+
+fn east(registered: Int) -> Text { "\"East\": \{\"registered\": {registered}}" }
+
+fn report_line(precinct: Str, revision: Int, a: Int, b: Int) -> Text {
+  `{"type": "report", "contest": "Mayor", `
+    + "\"precinct\": \"{precinct}\", \"revision\": {revision}, \"ballots\": {a + b}, "
+    + "\"votes\": \{\"A\": {a}, \"B\": {b}}}"
+}
+
+fn with_race(race: Race, scene: fn()) {
+  race_setup = """
+    \{"margins": \{{race.margins}}, "contests": \{"Mayor": \{
+      "seats": 1, "rule": \{"type": "plurality"}, "candidates": ["A", "B"], "methods": ["mail"],
+      "precincts": \{"West": \{"registered": 1500}, {race.others}}}}}
+    """
+  estimate = `{"type": "estimate", "contest": "Mayor", "method": "mail", "revision": 1, `
+    + "\"lower\": 0, \"upper\": {race.upper}}"
+  race_feed = ([estimate, report_line("West", 1, 600, 400)] + race.reports).join("\n")
+  scenarios.run(main, autostart: false, files: [("setup", race_setup), ("feed", race_feed)], scene)
+}
+
+// One field of the race's JSON, as it's printed.
+fn field(name: Str) -> Text {
+  json.parse(run_command("--json setup feed").stdout).at("Mayor").at(name).json()
+}
+
+// The status and each candidate's label.
+fn calls() -> Text {
+  contests = json.parse(run_command("--json setup feed").stdout)
+  labels = [0, 1].map(rank => {
+    standing = contests.at("Mayor").at("candidates").item(rank)
+    "{standing.at("name").json()} {standing.at("label").json()}"
+  })
+
+  "{field("status")}: {labels.join(", ")}".replace(`"`, "")
+}
+
+const a_wins = "won: A elected, B eliminated"
+const b_wins = "won: B elected, A eliminated"
+const no_call = "undecided: A undecided, B undecided"
+
+test "a low estimate doesn't call a race while a large precinct is out" with scenarios {
+  with_race(Race { others: east(90_000) }, () => { expect calls() == no_call })
+}
+
+test "a precinct that withdraws its count doesn't hand the race to the loser" with scenarios {
+  count = report_line("East", 1, 700, 1300)
+  withdrawal = report_line("East", 2, 0, 0)
+  recount = report_line("East", 3, 700, 1300)
+  (reports, outcome) = each<(List<Text>, Str)>(
+    ([count], b_wins),
+    ([count, withdrawal], no_call),
+    ([withdrawal, count], no_call),
+    ([count, withdrawal, recount], b_wins),
+  )
+  with_race(Race { others: east(3000), upper: 0, reports }, () => {
+    expect calls() == outcome
+    expect field("precincts_reporting") == "2"
+  })
+}
