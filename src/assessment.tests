@@ -206,3 +206,74 @@ test "any contest, with any margins, gets the model's labels and status" (
     expect_as_modeled(contest, tallies, blank, upper, margins)
   }
 }
+
+type Bit = Int where 0 <= it <= 1
+
+// A small precinct. Each of its reports gives Ann and Bo one vote or none, and corrects the last.
+data Ward { is_registration_known: Bool, nonvoters: Pair, reports: Revisions }
+
+type Revisions = List<(Bit, Bit)> where it.size <= 2
+type Wards = List<Ward> where it.size <= 3
+
+fn Ward.registered(self) -> Count? {
+  if not @is_registration_known { return none }
+  @nonvoters + (@reports.map(((ann, bo)) => ann + bo).max() else 0)
+}
+
+fn Ward.votes(self) -> (Bit, Bit) { @reports.last() else (0, 0) }
+
+// Sends the wards' reports in order, or else with the last ward's correction first.
+fn with_wards(rule: Rule, north: Figures, wards: Wards, upper: Pair, is_backward: Bool) -> Returns {
+  var precincts = Map<Text, Precinct>.of_pairs([("North", Precinct {})])
+  var reports: List<(Text, Count, Report)> = [("North", 1, north.report())]
+  for at, ward in wards {
+    precincts["Ward {at}"] = Precinct { registered: ward.registered() }
+    for revision, (ann, bo) in ward.reports {
+      reports.push(("Ward {at}", revision, report(ann, bo, 0)))
+    }
+  }
+
+  if is_backward { reports.reverse() }
+  var returns = Returns(Contest { ..mayor(rule), methods: ["mail"], precincts })
+  for (name, revision, figures) in reports { returns.add_report(name, revision, figures) }
+  returns.add_estimate("mail", 1, Estimate { lower: 0, upper })
+  returns
+}
+
+test "calls allow for the voters of any precincts that have nothing counted" (
+  rule: DrawnRule,
+  north: Figures,
+  wards: Wards,
+  upper: Pair,
+  extra_ballots: Bit,
+  is_backward: Bool,
+) {
+  set_time_limit(120s)
+  turnout_percent = each<Percent>(100, 50, 33.34, 0.01, 0)
+  margins = Margins { extra_ballots, lead_percent: 5, turnout_percent }
+  returns = with_wards(rule.rule(), north, wards, upper, is_backward)
+  assessment = assess(returns, margins)
+  if upper == 0 and wards.any(ward => ward.reports.is_empty()) {
+    expect assessment.status == :held and assessment.allowance is none
+    return
+  }
+
+  (ann, bo) = (wards.sum(ward => Int(ward.votes().0)), wards.sum(ward => Int(ward.votes().1)))
+  votes: List<Int> = [north.ann + ann, north.bo + bo, north.cy]
+  ballots = votes.sum() + north.blank
+  voters = wards.filter(ward => ward.votes() == (0, 0)).sum(ward => ward.registered() else 0)
+  outstanding = max(upper + extra_ballots, at_least(turnout_percent, voters))
+  margin = at_least(margins.lead_percent, ballots + outstanding)
+  estimate = Outstanding { lower: 0, upper }
+  expect assessment.allowance == Allowance { estimate, outstanding, margin }
+
+  rules = returns.contest.rules()
+  ends = model.endings(model.Tally { votes, ballots }, outstanding, 1)
+  expect assessment.status == model.agreed_status(rules, ends, margin)
+  for at, name in returns.contest.candidates {
+    standing =
+      assessment.candidates.first_where(each => each.name == name) else panic("everyone is listed")
+    expect standing.label == model.agreed_label(rules, ends, at, margin)
+    expect standing.finish?.most_votes == votes[at] + outstanding
+  }
+}

@@ -9,6 +9,10 @@ pub data Margins {
   // In case the count is off, a gap has to stay above both of these.
   lead_votes: Count = 0,
   lead_percent: Percent = 0,  // of the most ballots that the contest could end with
+
+  // In case the estimates leave out the precincts that have no ballots counted, this is the highest
+  // turnout to allow for in them.
+  turnout_percent: Percent = 100,
 }
 
 // The most outstanding ballots that a call has to allow for.

@@ -12,10 +12,14 @@ import ./returns { Returns }
 
 // Whether the count could end this way. `said` only gives the order of the ending's candidates.
 spec fn can_end(received: Returns, margins: Margins, said: Assessment, ending: Ending) -> Bool {
-  votes = said.candidates.map(standing => received.exact_votes(standing.name))
   added = ending.ballots - received.exact_ballots()
-  0 <= added <= most_outstanding(received, margins)
-    and can_become(votes, ending.votes, added, received.contest.rules().votes_per_ballot)
+  added <= most_outstanding(received, margins) and can_add(received, said, ending, added)
+}
+
+// Whether that many more ballots could bring the candidates to the ending's votes.
+spec fn can_add(received: Returns, said: Assessment, ending: Ending, added: Int) -> Bool {
+  votes = said.candidates.map(standing => received.exact_votes(standing.name))
+  added >= 0 and can_become(votes, ending.votes, added, received.contest.rules().votes_per_ballot)
 }
 
 // The label beside a name is undecided, or else it's what happens to that candidate, however the
@@ -45,6 +49,41 @@ pub proof fn no_label_is_overturned(
   } by {
     guarantees.no_call_is_overturned(now, rank, ending, place, error)
   }
+}
+
+// Whatever the desk's estimates say, no call is made that could be overturned by the voters of the
+// precincts that have nothing in the count, if they turn out as the newsroom says that they may.
+pub proof fn no_label_is_overturned_by_missing_voters(
+  received: Returns,
+  margins: Margins,
+  ending: Ending,
+  rank: Size,
+  place: Int,
+  error: Int,
+) {
+  spec said = assess(received, margins)
+  spec margin = safety_margin(received, margins)
+  spec added = ending.ballots - received.exact_ballots()
+
+  require assess(received, margins) returns _
+  require can_add(received, said, ending, added), could_place(ending, rank, margin, place)
+  require -margin <= error <= margin
+
+  // Part of a voter counts as a whole one.
+  require 10_000 * (added - 1) < missing_voters(received) * margins.turnout_percent.units
+
+  spec label = said.candidates[rank].label
+  claim label == :undecided
+    or label == outcome(received.contest.rules(), ending, rank, place, error)
+
+  no_label_is_overturned(received, margins, ending, rank, place, error)
+}
+
+spec fn missing_voters(received: Returns) -> Int {
+  received.contest.precincts.keys().sum(name => {
+    is_in_count = received.report(name) is :current(_, report) and report.ballots > 0
+    if is_in_count { 0 } else { received.contest.precincts.get(name)?.registered else 0 }
+  })
 }
 
 // A candidate finishes within the places and the votes that are shown for them.
