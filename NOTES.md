@@ -1,14 +1,6 @@
 # Notes
 
 ## Open questions
-- **Should a correction that takes ballots out of the count hold the contest?** Here it doesn't, and
-  the desk has to raise the estimate first. Say B has won by 1,700 to 1,300, and a precinct withdraws
-  its 2,000 ballots to count them again. Until the estimate is raised, A is named by 600 to 400. A
-  hold would need a way to tell which estimate came after which report, and the feed has none.
-- **Should a precinct that hasn't reported hold a call that its voters could overturn?** Here the
-  estimates are trusted unless they're all zero. With one mail ballot outstanding, a lead of 60 to 40
-  wins while a precinct of 90,000 registered voters is still out. Allowing for all of those voters
-  would be safer, but would overrule the desk's estimates, and delay most calls until it reports.
 - **Should reports and registration cut the estimate of outstanding ballots?** Here they don't. An
   estimate stands until the desk replaces it, even one above the voters who are left, so a stale one
   delays a call.
@@ -33,10 +25,17 @@
 3. Totals are exact. A precinct counts once, by its latest report, in whatever order reports arrive.
 4. Nothing is called in a contest whose returns contradict themselves, or that lacks an estimate.
 5. No call is made within the newsroom's safety margins.
-6. A winner is named as soon as those rules allow.
-7. Every undecided candidate comes with a reason.
+6. Nobody is called if the voters of the empty precincts, at the newsroom's turnout, could overturn
+   the call.
+7. Calls allow for the upper estimates with both extras, or for the empty precincts' floor, whichever
+   is larger. They never allow for fewer ballots, or for more.
+8. The order in which reports arrive makes no difference to the floor.
+9. A winner is named as soon as those rules allow.
+10. Every undecided candidate comes with a reason.
 
 ## Other rules
+- A correction replaces the earlier report outright, and doesn't hold the contest. If it leaves the
+  precinct with no ballots, the floor covers it, as it does a precinct that hasn't reported.
 - Any outstanding ballot may be blank, so the lower estimates never bring a call forward. They're
   only shown, and checked for contradictions.
 - `extra_ballots` and the lead margins still apply when the count is complete, so a race that ends

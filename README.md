@@ -46,13 +46,19 @@ labels, even for held contests, with 2 if any input can't be used, and with 3 if
   `advance_per_seat` (2) go to a runoff.
 - `{"type": "primary"}`: nobody is elected, and `advance_per_seat` (2) advance for each seat.
 
-Each margin is 0 unless it's given. Percentages have up to two decimal places, and the ballots or
-votes that they come to are rounded up.
+Unless it's given, `turnout_percent` is 100 and every other margin is 0. Percentages have up to two
+decimal places, and the ballots or votes that they come to are rounded up.
 
 | Margin | Meaning |
 |-|-|
 | `extra_ballots`, `extra_percent` | Both are added to the sum of the upper estimates |
 | `lead_votes`, `lead_percent` | The larger is the margin. Even at worst, the gap to a rival has to exceed it, and a total that's off by that much has to stay on its side of the threshold. The percentage is of the most ballots that the contest could end with |
+| `turnout_percent` | The highest turnout to allow for in empty precincts |
+
+A precinct is *empty* while it has `registered` above 0, and either no report or a current report of 0
+ballots. The *floor* is `turnout_percent` of the sum of the empty precincts' registered voters. Calls
+allow for the floor, or for the upper estimates with both extras, whichever is larger. The estimates
+are still shown as the desk gave them.
 
 ### The feed
 Each line is a precinct's whole count so far, or an estimate of the ballots that no report includes:
@@ -132,6 +138,12 @@ counts, and so is the command's JSON for generated feeds.
   test/large.py runs 200,000 precincts with a correction for each, and a ballot of 2,000 candidates.
   test/as_a_dependency.py adds the library to another project, and calls it there.
 
-**Every call rests on the upper estimates,** and nothing checks that they're high enough. They have to
-cover each precinct that hasn't reported, and any ballots that a correction withdraws to count again,
-so raise them before you send such a correction. The extra ballots only allow for a small error.
+## Limits
+- **Beyond the floor, every call rests on the upper estimates,** and nothing checks that they're high
+  enough. The floor doesn't cover a precinct without `registered`, or one that has counted only some
+  of its ballots. Nor does it cover a correction that withdraws only some, so raise the estimates
+  before you send one. The extra ballots only allow for a small error.
+- The floor isn't added to the estimates, so they should still include the empty precincts' ballots.
+- A precinct where nobody voted stays empty, unless the setup gives it 0 registered voters, or no
+  figure.
+- The default turnout of 100% delays calls. A newsroom that knows its turnout can lower it.

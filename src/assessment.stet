@@ -27,7 +27,7 @@ pub data Assessment {
 // What the labels allow for.
 pub data Allowance {
   estimate: Outstanding,
-  outstanding: Total,  // the upper estimate with the newsroom's extra ballots
+  outstanding: Total,  // the upper estimate with the extras, or the empty precincts' floor if more
   margin: Total,       // the largest gap that's too close to call
 }
 
@@ -93,7 +93,8 @@ pub fn assess(received: Returns, margins: Margins) -> Assessment {
   if not assessment.holds.is_empty() { return assessment }
 
   estimate = received.outstanding() else panic("a missing estimate holds the contest")
-  outstanding = margins.padded(estimate.upper)
+  empty = received.empty_precincts()
+  outstanding = max(margins.padded(estimate.upper), margins.floor(empty.registered))
   margin = margins.too_close(assessment.ballots + outstanding)
   votes = assessment.candidates.map(standing => standing.votes)
   now = Projection(received.contest.rules(), votes, assessment.ballots, outstanding, margin)
@@ -118,8 +119,16 @@ pub fn assess(received: Returns, margins: Margins) -> Assessment {
 }
 
 pub spec fn most_outstanding(received: Returns, margins: Margins) -> Int {
+  max(padded_estimate(received, margins), turnout_floor(received, margins))
+}
+
+spec fn padded_estimate(received: Returns, margins: Margins) -> Int {
   upper = received.exact_upper()
   upper + margins.extra_ballots + (upper * margins.extra_percent.units).ceil_div(10_000)
+}
+
+spec fn turnout_floor(received: Returns, margins: Margins) -> Int {
+  (received.exact_empty_voters() * margins.turnout_percent.units).ceil_div(10_000)
 }
 
 pub spec fn safety_margin(received: Returns, margins: Margins) -> Int {

@@ -41,6 +41,7 @@ test "a setup that could be misread is refused" {
     (`"lead_votes": 0`, `"lead_vote": 0`),
     (`"lead_votes": 0`, `"lead_percent": 0.125`),
     (`"lead_votes": 0`, `"lead_percent": 101`),
+    (`"lead_votes": 0`, `"turnout_percent": 40.125`),
     (`"seats": 1`, `"seats": 0`),
     (`"majority"`, `"ranked"`),
     (`"majority"`, `"majority", "percnt": 60`),

@@ -163,6 +163,40 @@ pub fn Returns.precincts_reporting(self) -> Size {
   @reports.count((_, latest) => latest is :current(_, _))
 }
 
+// Precincts that have registered voters and no ballots counted, in the order of the setup.
+pub data EmptyPrecincts { precincts: List<Text>, registered: Total }
+
+spec fn Returns.registered_in(self, precinct: Str) -> Int {
+  @contest.precincts.get(precinct)?.registered else 0
+}
+
+// A disputed precinct is empty too, since neither of its reports is in the count.
+pub spec fn Returns.exact_empty(self) -> [Text] {
+  @contest.precincts.keys()
+    .filter(name => @registered_in(name) > 0 and ballots_in(@report(name)) == 0)
+}
+
+pub spec fn Returns.exact_empty_voters(self) -> Int {
+  @exact_empty().sum(name => @registered_in(name))
+}
+
+internal fn Returns.empty_precincts(self) -> EmptyPrecincts {
+  claim result.precincts == @exact_empty() and result.registered == @exact_empty_voters()
+
+  var precincts = List<Text>(), registered = 0
+  for name, precinct in @contest.precincts {
+    invariant registered == precincts.sum(done => @registered_in(done))
+
+    voters = precinct.registered else 0
+    if voters > 0 and not (@reports.get(name) is some(latest) and ballots_in(latest) > 0) {
+      precincts.push(name)
+      registered += voters
+    }
+  }
+
+  EmptyPrecincts { precincts, registered }
+}
+
 // The fewest and the most ballots still to be counted, over all of the voting methods.
 pub data Outstanding { lower: Total, upper: Total }
 

@@ -288,3 +288,60 @@ test "a precinct that withdraws its count doesn't hand the race to the loser" wi
     expect field("precincts_reporting") == "2"
   })
 }
+
+// The allowance's JSON for the ballots and the margin that calls allow for.
+fn allowed() -> Text {
+  contests = json.parse(run_command("--json setup feed").stdout)
+  allowance = contests.at("Mayor").at("allowance")
+  "{allowance.at("outstanding").json()}, margin {allowance.at("margin").json()}"
+}
+
+fn four_more(dale: Int) -> Race {
+  others =
+    "{east(251)}, \"Dale\": \{\"registered\": {dale}}, " + `"Hill": {}, "Lake": {"registered": 0}`
+  Race { others, margins: `"turnout_percent": 40` }
+}
+
+fn with_extras(registered: Int) -> Race {
+  Race { others: east(registered), margins: `"extra_percent": 10`, upper: 100 }
+}
+
+test "calls allow for the floor or the padded estimate, whichever is larger" with scenarios {
+  (race, allowance, outcome) = each(
+    (Race { others: east(199) }, "199, margin 0", a_wins),
+    (Race { others: east(200) }, "200, margin 0", no_call),
+    (four_more(246), "199, margin 0", a_wins),
+    (four_more(247), "200, margin 0", no_call),
+    (with_extras(110), "110, margin 0", a_wins),
+    (with_extras(111), "111, margin 0", a_wins),
+    (Race { others: east(175), margins: `"lead_percent": 2` }, "175, margin 24", a_wins),
+    (Race { others: east(176), margins: `"lead_percent": 2` }, "176, margin 24", no_call),
+    (Race { others: east(90_000), margins: `"turnout_percent": 0` }, "1, margin 0", a_wins),
+    (Race { others: `"East": {}` }, "1, margin 0", a_wins),
+  )
+  with_race(race, () => {
+    expect allowed() == allowance
+    expect calls() == outcome
+  })
+}
+
+test "the floor doesn't lift the hold on an unreported precinct" with scenarios {
+  with_race(Race { others: east(5), upper: 0 }, () => {
+    expect run_command("setup feed").stdout.lines() == [
+      "Mayor: on hold",
+      "  1,000 ballots counted, from 1 of 2 precincts.",
+      "  Candidate  Label      Votes",
+      "  A          undecided    600",
+      "  B          undecided    400",
+      "  ! Precinct East hasn't reported, but no ballots are said to be outstanding.",
+    ]
+    expect not run_command("--json setup feed").stdout.contains("allowance")
+  })
+}
+
+test "a turnout that isn't a percentage is refused" with scenarios {
+  with_race(Race { others: east(5), margins: `"turnout_percent": ` + each("100.01", "-1") }, () => {
+    expect run_command("setup feed")
+      == refusal(`setup: "margins.turnout_percent": must be 0 to 100`)
+  })
+}
