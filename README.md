@@ -58,7 +58,13 @@ decimal places, and the ballots or votes that they come to are rounded up.
 A precinct is *empty* while it has `registered` above 0, and either no report or a current report of 0
 ballots. The *floor* is `turnout_percent` of the sum of the empty precincts' registered voters. Calls
 allow for the floor, or for the upper estimates with both extras, whichever is larger. The estimates
-are still shown as the desk gave them.
+are still shown as the desk gave them. When the floor is strictly larger, the text says why:
+
+      0 to 1 outstanding. Calls allow for 90,000, and a margin of 0 votes.
+      That's raised for 1 precinct with 90,000 registered and no ballots counted.
+
+The `allowance`, in JSON and in the library, then has `raised_for`, with the names of those `precincts`
+in the setup's order, and the sum of their `registered` voters.
 
 ### The feed
 Each line is a precinct's whole count so far, or an estimate of the ballots that no report includes:

@@ -4,7 +4,7 @@ import ./holds { Hold }
 import ./margins { Margins }
 import ./obstacles { Obstacle }
 import ./projection { Label, Projection }
-import ./returns { Outstanding, Returns }
+import ./returns { EmptyPrecincts, Outstanding, Returns }
 
 pub table Status | headline: Str {
   held           | "on hold"
@@ -29,6 +29,9 @@ pub data Allowance {
   estimate: Outstanding,
   outstanding: Total,  // the upper estimate with the extras, or the empty precincts' floor if more
   margin: Total,       // the largest gap that's too close to call
+
+  // These are given only if their floor is above the upper estimate with the extras.
+  raised_for: EmptyPrecincts? = none,
 }
 
 pub data Standing {
@@ -63,11 +66,23 @@ pub fn assess(received: Returns, margins: Margins) -> Assessment {
   claim is_held
     or result.candidates.all(each => each.obstacles.is_empty() == (each.label != :undecided))
 
-  claim if result.allowance is some(Allowance { estimate, outstanding, margin }) {
+  claim if result.allowance is some(Allowance { estimate, outstanding, margin, .. }) {
     estimate.lower == received.exact_lower()
       and estimate.upper == received.exact_upper()
       and outstanding == most_outstanding(received, margins)
       and margin == safety_margin(received, margins)
+  }
+
+  // The empty precincts are named just when they raise the ballots that are allowed for.
+  spec is_raised = turnout_floor(received, margins) > padded_estimate(received, margins)
+  claim if result.allowance is some(allowance) {
+    if allowance.raised_for is some(named) {
+      is_raised
+        and named.precincts == received.exact_empty()
+        and named.registered == received.exact_empty_voters()
+    } else {
+      not is_raised
+    }
   }
 
   // published.stet goes on from here, to what the labels say about the finished count.
@@ -94,7 +109,8 @@ pub fn assess(received: Returns, margins: Margins) -> Assessment {
 
   estimate = received.outstanding() else panic("a missing estimate holds the contest")
   empty = received.empty_precincts()
-  outstanding = max(margins.padded(estimate.upper), margins.floor(empty.registered))
+  padded = margins.padded(estimate.upper)
+  outstanding = max(padded, margins.floor(empty.registered))
   margin = margins.too_close(assessment.ballots + outstanding)
   votes = assessment.candidates.map(standing => standing.votes)
   now = Projection(received.contest.rules(), votes, assessment.ballots, outstanding, margin)
@@ -112,7 +128,8 @@ pub fn assess(received: Returns, margins: Margins) -> Assessment {
 
   // Labeling leaves the names where they were.
   prove assessment.candidates.map(each => each.name) == names
-  assessment.allowance = Allowance { estimate, outstanding, margin }
+  raised_for = if outstanding > padded { empty } else { none }
+  assessment.allowance = Allowance { estimate, outstanding, margin, raised_for }
   assessment.status = status(now, assessment.candidates)
   prove is_read_from(assessment, now, received.contest.rules())
   assessment

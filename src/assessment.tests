@@ -280,11 +280,20 @@ test "calls allow for the voters of any precincts that have nothing counted" (
   (ann, bo) = (wards.sum(ward => Int(ward.votes().0)), wards.sum(ward => Int(ward.votes().1)))
   votes: List<Int> = [north.ann + ann, north.bo + bo, north.cy]
   ballots = votes.sum() + north.blank
-  voters = wards.filter(ward => ward.votes() == (0, 0)).sum(ward => ward.registered() else 0)
+  var names = List<Text>(), voters = 0
+  for at, ward in wards {
+    if ward.votes() == (0, 0) and ward.registered() is some(registered) and registered > 0 {
+      names.push("Ward {at}")
+      voters += registered
+    }
+  }
+
   outstanding = max(upper + extra_ballots, at_least(turnout_percent, voters))
   margin = at_least(margins.lead_percent, ballots + outstanding)
   estimate = Outstanding { lower: 0, upper }
-  expect assessment.allowance == Allowance { estimate, outstanding, margin }
+  empty = EmptyPrecincts { precincts: names, registered: voters }
+  raised_for = if outstanding > upper + extra_ballots { empty } else { none }
+  expect assessment.allowance == Allowance { estimate, outstanding, margin, raised_for }
 
   rules = returns.contest.rules()
   ends = model.endings(model.Tally { votes, ballots }, outstanding, 1)

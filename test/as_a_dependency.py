@@ -43,9 +43,25 @@ fn an_election() {
   _ = desk.assess("Judge") catch callrace.Unknown(unknown) { Console.print("{unknown}") }
 }
 
+fn an_empty_precinct() {
+  var mayor = Returns(Contest {
+    seats: 1,
+    rule: :plurality,
+    candidates: ["Ann", "Bo"],
+    methods: ["mail"],
+    precincts: Map.of_pairs([("East", Precinct { registered: 900 })]),
+  })
+
+  mayor.add_estimate("mail", 1, Estimate { lower: 0, upper: 1 })
+  allowance = callrace.assess(mayor, Margins {}).allowance else return
+  empty: callrace.EmptyPrecincts = allowance.raised_for else return
+  Console.print("{allowance.outstanding}: {empty.precincts[0]} has {empty.registered}")
+}
+
 fn main() {
   one_contest()
   an_election()
+  an_empty_precinct()
 }
 """
 
@@ -54,6 +70,7 @@ EXPECTED = """\
 mail: The estimate for mail is missing.
 won
 there's no contest "Judge"
+900: East has 900
 """
 
 with tempfile.TemporaryDirectory() as project:

@@ -6,9 +6,10 @@ import subprocess
 import tempfile
 
 
-def contest(candidates, precincts, seats=1, rule="plurality"):
+def contest(candidates, precincts, seats=1, rule="plurality", registered=None):
+    precinct = {} if registered is None else {"registered": registered}
     return {"seats": seats, "rule": {"type": rule}, "candidates": candidates, "methods": ["mail"],
-            "precincts": {name: {} for name in precincts}}
+            "precincts": {name: precinct for name in precincts}}
 
 
 def report(precinct, revision, ballots, votes):
@@ -36,6 +37,18 @@ def test_every_precinct_of_a_nation_is_corrected():
         ("a", 80_200_000, "elected"), ("b", 80_000_000, "eliminated"), ("c", 1_800_000, "eliminated")]
 
 
+def test_a_nation_of_the_largest_precincts_is_empty():
+    most = 10_000_000_000
+    precincts = [f"p{n}" for n in range(200_000)]
+    reports = [report("p0", 1, most, {"a": most, "b": 0})]
+    reports += [report(name, 1, 0, {"a": 0, "b": 0}) for name in reversed(precincts[100_000:])]
+    result = assess(contest(["a", "b"], precincts, registered=most), reports, upper=1)
+    assert result["status"] == "undecided"
+    assert result["allowance"]["outstanding"] == 199_999 * most
+    assert result["allowance"]["raised_for"] == {"precincts": precincts[1:],
+                                                 "registered": 199_999 * most}
+
+
 def test_a_very_long_ballot_is_explained():
     votes = {f"c{n}": n for n in range(2000)}
     race = contest(list(votes), ["p"], seats=100, rule="majority")
@@ -57,5 +70,6 @@ def test_the_largest_counts_are_exact():
 with tempfile.TemporaryDirectory() as folder:
     os.chdir(folder)
     test_every_precinct_of_a_nation_is_corrected()
+    test_a_nation_of_the_largest_precincts_is_empty()
     test_a_very_long_ballot_is_explained()
     test_the_largest_counts_are_exact()

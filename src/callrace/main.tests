@@ -277,15 +277,18 @@ test "a precinct that withdraws its count doesn't hand the race to the loser" wi
   count = report_line("East", 1, 700, 1300)
   withdrawal = report_line("East", 2, 0, 0)
   recount = report_line("East", 3, 700, 1300)
-  (reports, outcome) = each<(List<Text>, Str)>(
-    ([count], b_wins),
-    ([count, withdrawal], no_call),
-    ([withdrawal, count], no_call),
-    ([count, withdrawal, recount], b_wins),
+  unraised = `"outstanding":0,"margin":0}`
+  raised = `"outstanding":3000,"margin":0,"raised_for":{"precincts":["East"],"registered":3000}}`
+  (reports, outcome, allowance) = each<(List<Text>, Str, Str)>(
+    ([count], b_wins, unraised),
+    ([count, withdrawal], no_call, raised),
+    ([withdrawal, count], no_call, raised),
+    ([count, withdrawal, recount], b_wins, unraised),
   )
   with_race(Race { others: east(3000), upper: 0, reports }, () => {
     expect calls() == outcome
     expect field("precincts_reporting") == "2"
+    expect field("allowance") == `{"estimate":{"lower":0,"upper":0},` + allowance
   })
 }
 
@@ -343,5 +346,44 @@ test "a turnout that isn't a percentage is refused" with scenarios {
   with_race(Race { others: east(5), margins: `"turnout_percent": ` + each("100.01", "-1") }, () => {
     expect run_command("setup feed")
       == refusal(`setup: "margins.turnout_percent": must be 0 to 100`)
+  })
+}
+
+test "the text says why the allowance is raised" with scenarios {
+  with_race(Race { others: east(90_000) }, () => {
+    expect run_command("setup feed").stdout.lines() == [
+      "Mayor: not ready to call",
+      "  1,000 ballots counted, from 1 of 2 precincts.",
+      "  0 to 1 outstanding. Calls allow for 90,000, and a margin of 0 votes.",
+      "  That's raised for 1 precinct with 90,000 registered and no ballots counted.",
+      "  Candidate  Label      Votes  At most  Place",
+      "  A          undecided    600   90,600  1 to 2",
+      "  B          undecided    400   90,400  1 to 2",
+      "  - A: Leads B by 200 for first place, and the outstanding ballots could decide it.",
+      "  - B: Trails A by 200 for first place, and the outstanding ballots could decide it.",
+    ]
+  })
+}
+
+test "only the empty precincts are named, in the order of the setup" with scenarios {
+  with_race(four_more(246), () => {
+    expect field("allowance")
+      == `{"estimate":{"lower":0,"upper":1},"outstanding":199,"margin":0,`
+        + `"raised_for":{"precincts":["East","Dale"],"registered":497}}`
+    expect run_command("setup feed").stdout.lines()[3]
+      == "  That's raised for 2 precincts with 497 registered and no ballots counted."
+  })
+}
+
+test "nothing more is said unless the floor is strictly larger" with scenarios {
+  (race, is_raised) = each(
+    (with_extras(110), false),
+    (with_extras(111), true),
+    (Race { others: east(90_000), margins: `"turnout_percent": 0` }, false),
+    (Race { others: `"East": {}` }, false),
+  )
+  with_race(race, () => {
+    expect field("allowance").contains("raised_for") == is_raised
+    expect run_command("setup feed").stdout.contains("That's raised") == is_raised
   })
 }

@@ -27,10 +27,18 @@ fn contest_text(name: Str, assessment: Assessment) -> Text {
 
 fn allowance_text(allowance: Allowance) -> Text {
   estimate = span(allowance.estimate.lower, allowance.estimate.upper)
-  line(
+  var text = line(
     "  {estimate} outstanding. Calls allow for {allowance.outstanding.with_commas()}, "
       + "and a margin of {allowance.margin.with_noun("vote")}."
   )
+  if allowance.raised_for is some(empty) {
+    text += line(
+      "  That's raised for {empty.precincts.size.with_noun("precinct")} "
+        + "with {empty.registered.with_commas()} registered and no ballots counted."
+    )
+  }
+
+  text
 }
 
 fn candidate_table(assessment: Assessment) -> Text {
