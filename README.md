@@ -98,16 +98,24 @@ any winner of a tie, and with each gap within the margin going either way.
 **The calls** (src/published.stet, src/guarantees.stet)
 - The label beside a name is undecided, or else it's what happens to that candidate in every ending.
   So a possible tie at the deciding place is undecided, and there are never more winners than seats.
+- Whatever the estimates say, no label can be overturned by the voters of the empty precincts, at the
+  newsroom's turnout.
 - Unless the contest is held, a candidate who isn't named a winner misses the seat in some ending.
 - No ending overturns a status. If it's `won`, today's leaders take the seats and nobody advances. If
   it's `field_set`, someone advances and every label stands. If it's `runoff_certain`, a seat is left
   for a runoff. It's `won` or `field_set` as soon as nobody is undecided.
 - A candidate finishes within the places and the votes that are shown.
 
-**The figures behind them** (src/assessment.stet, src/returns.stet, src/holds.stet, src/desk.stet)
+**The figures behind them** (src/assessment.stet, src/returns.stet, src/holds.stet, src/desk.stet,
+src/arrival.stet)
 - Every candidate is listed once. Their votes, and the count of ballots, are the exact sums of the
   current reports of the contest's precincts.
-- The ballots allowed for and the margin are just what the table of margins says, no more and no less.
+- The ballots allowed for are the larger of the floor and the upper estimates with both extras. They
+  and the margin are just what the table of margins says, no more and no less.
+- Unless the contest is held, `raised_for` is there if and only if the floor is strictly larger. It has
+  just the empty precincts, in the setup's order, and the exact sum of their registered voters.
+- Swapping two consecutive reports, whatever reports come before and after, leaves the same precincts
+  empty. So their order makes no difference to the floor.
 - A contest is held, with everyone undecided, if and only if something in the list of holds is so.
 - An update changes only the precinct or method that it names, in the contest that it names. It's
   refused, and changes nothing, just when the setup has no such name.
@@ -140,9 +148,10 @@ counts, and so is the command's JSON for generated feeds.
 - Which holds are listed, and the figures in them.
 - That the order of a whole feed makes no difference to the totals and the calls.
 - The count of precincts reporting, and that candidates with equal votes keep the setup's order.
-- Reading, wording and writing, and the exit codes. The ranges of numbers are checked as they're read.
-  test/large.py runs 200,000 precincts with a correction for each, and a ballot of 2,000 candidates.
-  test/as_a_dependency.py adds the library to another project, and calls it there.
+- Reading, wording and writing, the margins' defaults and the exit codes. The ranges of numbers are
+  checked as they're read. test/large.py runs 200,000 precincts with a correction for each, as many
+  with all but one empty, and a ballot of 2,000 candidates. test/as_a_dependency.py adds the library to
+  another project, and calls it there.
 
 ## Limits
 - **Beyond the floor, every call rests on the upper estimates,** and nothing checks that they're high
