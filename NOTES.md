@@ -1,23 +1,5 @@
 # Notes
 
-## Open questions
-- **Should reports and registration cut the estimate of outstanding ballots?** Here they don't. An
-  estimate stands until the desk replaces it, even one above the voters who are left, so a stale one
-  delays a call.
-- **May a runoff for several seats be called late?** Here it can be, as README.md lists, because each
-  candidate's chance of a majority is judged alone. With two seats and votes of 4,900, 4,900, 4,100,
-  3,100 and 3,000, a runoff that includes the third candidate is certain once 200 ballots are left,
-  and is called at 133. Until then the reason given is that a leader could win outright, which is true
-  but wouldn't matter. An exact call would have to weigh the candidates' chances together.
-- **Does any contest need a threshold such as two thirds?** A percentage has two decimal places, so it
-  can't be stated. 66.66 elects 19,999 of 30,000, and 66.67 sends 2,000 of 3,000 to a runoff.
-- **What is a majority in a contest with several seats?** States differ. By default it's more than
-  half of all votes divided by the votes that each ballot may cast. A contest can ask for a share of
-  the ballots cast instead. The default also applies to one seat with two votes on a ballot, where
-  400 votes of 1,000 are then a majority.
-- **May a call be taken back?** Here it is. Labels come from the returns as they now stand, so a
-  correction or a higher estimate can turn a winner back to undecided.
-
 ## Rules that must always hold
 1. Nobody is named a winner if the outstanding ballots could still overturn it. The same goes for
    advancing, for being eliminated and for a contest's status.
@@ -36,6 +18,15 @@
 ## Other rules
 - A correction replaces the earlier report outright, and doesn't hold the contest. If it leaves the
   precinct with no ballots, the floor covers it, as it does a precinct that hasn't reported.
+- An estimate of outstanding ballots stands until the desk replaces it. Reports and registration never
+  cut it, so a stale one delays a call.
+- A call may be taken back. Labels come from the returns as they now stand, so a correction or a higher
+  estimate can turn a winner back to undecided.
+- The late calls that README.md lists under a majority rule are accepted.
+- A threshold has two decimal places, so two thirds can't be stated exactly.
+- With several seats or several votes on a ballot, the default majority is more than half of all votes
+  divided by the votes that each ballot may cast. So with one seat and two votes, 400 votes of 1,000
+  are a majority. A contest can ask for a share of the `"ballots"` instead.
 - Any outstanding ballot may be blank, so the lower estimates never bring a call forward. They're
   only shown, and checked for contradictions.
 - `extra_ballots` and the lead margins still apply when the count is complete, so a race that ends
@@ -47,7 +38,8 @@
 - A candidate who misses the threshold is advancing even if nobody is left to oppose them.
 - A report that contradicts itself still replaces the earlier one, and its votes show in the totals of
   the held contest. A precinct with two different reports of one revision counts for nobody.
-- A precinct with no voters has to send a report of zeros.
+- A precinct with no voters has to send a report of zeros, or the contest is held once every upper
+  estimate is zero. That report counts as reporting, even while the precinct is empty.
 - An unreadable line, or one that names an unknown contest, precinct or method, stops the command
   before it prints anything. Blank lines are skipped. The library refuses such an update, and changes
   nothing.

@@ -162,3 +162,5 @@ counts, and so is the command's JSON for generated feeds.
 - A precinct where nobody voted stays empty, unless the setup gives it 0 registered voters, or no
   figure.
 - The default turnout of 100% delays calls. A newsroom that knows its turnout can lower it.
+- A threshold has two decimal places, so two thirds can't be stated exactly. 66.66 elects 19,999 of
+  30,000, and 66.67 sends 2,000 of 3,000 to a runoff.
