@@ -1,5 +1,12 @@
 # Notes
 
+## Open question
+- Rules 8 and 12 clash on one kind of feed. A report is sent twice, with the same revision and figures
+  but its candidates in another order, and two of them are unknown or have more votes than ballots.
+  Those holds have always been listed in the order of the copy that came first, and they still are.
+  The holds themselves, and the rest of the answer, are the same either way. Should they be sorted?
+  That would change the text for some feeds that have no expected total.
+
 ## Rules that must always hold
 1. Nobody is named a winner if the outstanding ballots could still overturn it. The same goes for
    advancing, for being eliminated and for a contest's status.
@@ -8,18 +15,26 @@
 4. Nothing is called in a contest whose returns contradict themselves, or that lacks an estimate.
 5. No call is made within the newsroom's safety margins.
 6. Nobody is called if the voters of the empty precincts, at the newsroom's turnout, could overturn
-   the call.
-7. Calls allow for the upper estimates with both extras, or for the empty precincts' floor, whichever
-   is larger. They never allow for fewer ballots, or for more.
-8. The order in which reports arrive makes no difference to the floor.
+   the call. A final report ends a precinct's emptiness, and an expected total doesn't.
+7. Calls allow for the sum of the upper estimates and the upper remainders, with both extras, or for
+   the empty precincts' floor, whichever is larger. They never allow for fewer ballots, or for more.
+8. The order of the feed's lines makes no difference to the answer.
 9. A winner is named as soon as those rules allow.
 10. Every undecided candidate comes with a reason.
+11. Nobody is called if it could be overturned by the unfinished precincts reaching their expected
+    upper limits, together with the methods' upper estimates. That's so after any correction.
+12. A feed with no expected total and no final report is answered from its estimates and the floor
+    alone, just as it was before there were such things.
 
 ## Other rules
 - A correction replaces the earlier report outright, and doesn't hold the contest. If it leaves the
-  precinct with no ballots, the floor covers it, as it does a precinct that hasn't reported.
-- An estimate of outstanding ballots stands until the desk replaces it. Reports and registration never
-  cut it, so a stale one delays a call.
+  precinct with no ballots and isn't final, the floor covers it, as it does one that hasn't reported.
+- A method's estimate stands until the desk replaces it. Reports, expected totals and registration
+  never cut it, so a stale one delays a call.
+- An expected total can be revised, but not withdrawn.
+- A precinct whose expected total is disputed still has one, so it isn't also held for not reporting.
+- Every hold that applies to an expected total is listed. The check against the contest's registered
+  voters waits while an estimate, or an unfinished precinct's expected total, is disputed.
 - A call may be taken back. Labels come from the returns as they now stand, so a correction or a higher
   estimate can turn a winner back to undecided.
 - The late calls that README.md lists under a majority rule are accepted.
@@ -27,8 +42,8 @@
 - With several seats or several votes on a ballot, the default majority is more than half of all votes
   divided by the votes that each ballot may cast. So with one seat and two votes, 400 votes of 1,000
   are a majority. A contest can ask for a share of the `"ballots"` instead.
-- Any outstanding ballot may be blank, so the lower estimates never bring a call forward. They're
-  only shown, and checked for contradictions.
+- Any outstanding ballot may be blank, so the lower limits never bring a call forward. They're only
+  shown, and checked for contradictions.
 - `extra_ballots` and the lead margins still apply when the count is complete, so a race that ends
   within them stays undecided.
 - Only listed candidates are rivals. With no more candidates than seats, a plurality elects them all
@@ -37,9 +52,11 @@
 - A candidate who is sure of either a seat or the runoff, but not of which, is undecided.
 - A candidate who misses the threshold is advancing even if nobody is left to oppose them.
 - A report that contradicts itself still replaces the earlier one, and its votes show in the totals of
-  the held contest. A precinct with two different reports of one revision counts for nobody.
-- A precinct with no voters has to send a report of zeros, or the contest is held once every upper
-  estimate is zero. That report counts as reporting, even while the precinct is empty.
+  the held contest. A precinct with two different reports of one revision counts for nobody, and
+  isn't final.
+- A precinct with no voters needs a report of zeros or an expected total, or the contest is held once
+  every method's upper estimate is zero. That report counts as reporting, even while the precinct is
+  empty. An expected total doesn't.
 - An unreadable line, or one that names an unknown contest, precinct or method, stops the command
   before it prints anything. Blank lines are skipped. The library refuses such an update, and changes
   nothing.
