@@ -15,6 +15,7 @@ pub data ReportUpdate {
   revision: Count,
   ballots: Count,
   votes: Map<Text, Count>,
+  final: Bool = false,
 }
 
 pub data EstimateUpdate { contest: Text, method: Text, revision: Count, lower: Count, upper: Count }
@@ -60,8 +61,8 @@ pub fn Desk.apply(edit self, take update: Update) fails Unknown {
   claim @margins == old @margins and @contests.keys() == (old @contests).keys()
 
   match take update {
-    :report(ReportUpdate { contest, precinct, revision, ballots, votes }) =>
-      @returns(contest).add_report(precinct, revision, Report { ballots, votes })
+    :report(ReportUpdate { contest, precinct, revision, ballots, votes, final }) =>
+      @returns(contest).add_report(precinct, revision, Report { ballots, votes, final })
     :estimate(EstimateUpdate { contest, method, revision, lower, upper }) =>
       @returns(contest).add_estimate(method, revision, Estimate { lower, upper })
   }
@@ -86,7 +87,7 @@ spec fn records(was: Returns, now: Returns, update: Update) -> Bool {
   identical(now.contest, was.contest)
     and (every precinct: Text {
       if update is :report(sent) and sent.precinct == precinct {
-        report = Report { ballots: sent.ballots, votes: sent.votes }
+        report = Report { ballots: sent.ballots, votes: sent.votes, final: sent.final }
         identical(now.report(precinct), was.report(precinct).after(sent.revision, report))
       } else {
         identical(now.report(precinct), was.report(precinct))

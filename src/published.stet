@@ -52,7 +52,8 @@ pub proof fn no_label_is_overturned(
 }
 
 // Whatever the desk's estimates say, no call is made that could be overturned by the voters of the
-// precincts that have nothing in the count, if they turn out as the newsroom says that they may.
+// unfinished precincts that have nothing in the count, if they turn out as the newsroom says that
+// they may.
 pub proof fn no_label_is_overturned_by_missing_voters(
   received: Returns,
   margins: Margins,
@@ -81,7 +82,8 @@ pub proof fn no_label_is_overturned_by_missing_voters(
 
 spec fn missing_voters(received: Returns) -> Int {
   received.contest.precincts.keys().sum(name => {
-    is_in_count = received.report(name) is :current(_, report) and report.ballots > 0
+    is_in_count =
+      received.report(name) is :current(_, report) and (report.ballots > 0 or report.final)
     if is_in_count { 0 } else { received.contest.precincts.get(name)?.registered else 0 }
   })
 }

@@ -3,7 +3,11 @@ import ./contest { Contest, Count, Total }
 import ./latest { Latest }
 
 // All that a precinct has counted so far, and not what it has added since its last report.
-pub data Report { ballots: Count, votes: Map<Text, Count> }
+pub data Report {
+  ballots: Count,
+  votes: Map<Text, Count>,
+  final: Bool = false,  // whether the precinct has finished counting
+}
 
 // How many ballots of one voting method are in no precinct's report yet.
 pub data Estimate { lower: Count, upper: Count }
@@ -133,6 +137,8 @@ fn ballots_in(latest: Latest<Report>) -> Count {
   report.ballots
 }
 
+spec fn is_final(latest: Latest<Report>) -> Bool { latest is :current(_, report) and report.final }
+
 pub spec fn Returns.exact_votes(self, candidate: Str) -> Int {
   @contest.precincts.keys().sum(name => votes_in(@report(name), candidate))
 }
@@ -163,7 +169,8 @@ pub fn Returns.precincts_reporting(self) -> Size {
   @reports.count((_, latest) => latest is :current(_, _))
 }
 
-// Precincts that have registered voters and no ballots counted, in the order of the setup.
+// Precincts that have registered voters, no ballots counted and no final report, in the order of
+// the setup.
 pub data EmptyPrecincts { precincts: List<Text>, registered: Total }
 
 spec fn Returns.registered_in(self, precinct: Str) -> Int {
@@ -172,8 +179,11 @@ spec fn Returns.registered_in(self, precinct: Str) -> Int {
 
 // A disputed precinct is empty too, since neither of its reports is in the count.
 pub spec fn Returns.exact_empty(self) -> [Text] {
-  @contest.precincts.keys()
-    .filter(name => @registered_in(name) > 0 and ballots_in(@report(name)) == 0)
+  @contest.precincts.keys().filter(
+    name => @registered_in(name) > 0
+      and ballots_in(@report(name)) == 0
+      and not is_final(@report(name))
+  )
 }
 
 pub spec fn Returns.exact_empty_voters(self) -> Int {
@@ -188,7 +198,9 @@ internal fn Returns.empty_precincts(self) -> EmptyPrecincts {
     invariant registered == precincts.sum(done => @registered_in(done))
 
     voters = precinct.registered else 0
-    if voters > 0 and not (@reports.get(name) is some(latest) and ballots_in(latest) > 0) {
+    if voters == 0 { continue }
+    if not (@reports.get(name) is some(:current(_, report))
+        and (report.ballots > 0 or report.final)) {
       precincts.push(name)
       registered += voters
     }

@@ -387,3 +387,39 @@ test "nothing more is said unless the floor is strictly larger" with scenarios {
     expect run_command("setup feed").stdout.contains("That's raised") == is_raised
   })
 }
+
+// The report's line with its `final` field set to this JSON.
+fn marked(report: Str, final: Str = "true") -> Text {
+  report.replace(`"votes"`, "\"final\": {final}, \"votes\"")
+}
+
+test "a final report of zeros isn't empty" with scenarios {
+  zeros = report_line("East", 1, 0, 0)
+  unraised = `"outstanding":0,"margin":0}`
+  raised = `"outstanding":3000,"margin":0,"raised_for":{"precincts":["East"],"registered":3000}}`
+  (reports, outcome, allowance) = each<(List<Text>, Str, Str)>(
+    ([zeros], no_call, raised),
+    ([zeros, marked(zeros, "false")], no_call, raised),
+    ([marked(zeros)], a_wins, unraised),
+    ([marked(zeros), report_line("East", 2, 0, 0)], no_call, raised),
+  )
+  with_race(Race { others: east(3000), upper: 0, reports }, () => {
+    expect calls() == outcome
+    expect field("allowance") == `{"estimate":{"lower":0,"upper":0},` + allowance
+  })
+}
+
+test "a final report differs from one that isn't" with scenarios {
+  zeros = report_line("East", 1, 0, 0)
+  with_race(Race { others: east(3000), upper: 0, reports: [marked(zeros), zeros] }, () => {
+    expect field("holds") == `["Precinct East has different reports with revision 1."]`
+  })
+}
+
+test "final has to be true or false" with scenarios {
+  (final, reason) = each((`"yes"`, "must be true or false"), ("null", "is null"))
+  report = marked(report_line("East", 1, 0, 0), final)
+  with_race(Race { others: east(3000), reports: [report] }, () => {
+    expect run_command("setup feed") == refusal(`feed line 3: "final": ` + reason)
+  })
+}
