@@ -43,6 +43,7 @@ pub type Desk = desk.Desk
 pub type Update = desk.Update
 pub type ReportUpdate = desk.ReportUpdate
 pub type EstimateUpdate = desk.EstimateUpdate
+pub type ExpectedUpdate = desk.ExpectedUpdate
 pub type Returns = returns.Returns
 pub type Report = returns.Report
 pub type Estimate = returns.Estimate

@@ -7,7 +7,7 @@ import ./returns { Estimate, Report, Returns, Unknown }
 
 pub data Setup { margins: Margins, contests: Map<Text, Contest> }
 
-pub type Update = report(ReportUpdate) | estimate(EstimateUpdate)
+pub type Update = report(ReportUpdate) | estimate(EstimateUpdate) | expected(ExpectedUpdate)
 
 pub data ReportUpdate {
   contest: Text,
@@ -19,6 +19,14 @@ pub data ReportUpdate {
 }
 
 pub data EstimateUpdate { contest: Text, method: Text, revision: Count, lower: Count, upper: Count }
+
+pub data ExpectedUpdate {
+  contest: Text,
+  precinct: Text,
+  revision: Count,
+  lower: Count,
+  upper: Count,
+}
 
 pub Setup is Json
 pub Update is Json { tag = :member("type") }
@@ -65,6 +73,8 @@ pub fn Desk.apply(edit self, take update: Update) fails Unknown {
       @returns(contest).add_report(precinct, revision, Report { ballots, votes, final })
     :estimate(EstimateUpdate { contest, method, revision, lower, upper }) =>
       @returns(contest).add_estimate(method, revision, Estimate { lower, upper })
+    :expected(ExpectedUpdate { contest, precinct, revision, lower, upper }) =>
+      @returns(contest).add_expected(precinct, revision, Estimate { lower, upper })
   }
 }
 
@@ -72,6 +82,7 @@ spec fn contest_of(update: Update) -> Text {
   match update {
     :report(report) => report.contest
     :estimate(estimate) => estimate.contest
+    :expected(expected) => expected.contest
   }
 }
 
@@ -79,6 +90,7 @@ spec fn has_source(contest: Contest, update: Update) -> Bool {
   match update {
     :report(report) => contest.precincts.has(report.precinct)
     :estimate(estimate) => contest.methods.has(estimate.method)
+    :expected(expected) => contest.precincts.has(expected.precinct)
   }
 }
 
@@ -91,6 +103,14 @@ spec fn records(was: Returns, now: Returns, update: Update) -> Bool {
         identical(now.report(precinct), was.report(precinct).after(sent.revision, report))
       } else {
         identical(now.report(precinct), was.report(precinct))
+      }
+    })
+    and (every precinct: Text {
+      if update is :expected(sent) and sent.precinct == precinct {
+        total = Estimate { lower: sent.lower, upper: sent.upper }
+        now.expected(precinct) == was.expected(precinct).after(sent.revision, total)
+      } else {
+        now.expected(precinct) == was.expected(precinct)
       }
     })
     and every method: Text {

@@ -1,4 +1,5 @@
-// What has come in for one contest: each precinct's latest report, and the latest estimates.
+// What has come in for one contest: each precinct's latest report and expected total, and the
+// latest estimates.
 import ./contest { Contest, Count, Total }
 import ./latest { Latest }
 
@@ -9,7 +10,8 @@ pub data Report {
   final: Bool = false,  // whether the precinct has finished counting
 }
 
-// How many ballots of one voting method are in no precinct's report yet.
+// Limits on a number of ballots. A voting method's are on those that no report or expected total
+// includes. A precinct's expected total is all that its report will end with, counted yet or not.
 pub data Estimate { lower: Count, upper: Count }
 
 pub type Unknown = contest(Text) | precinct(Text) | method(Text)
@@ -28,6 +30,7 @@ pub type Returns {
   pub readonly contest: Contest,
   reports: Map<Text, Latest<Report>> = Map(),
   estimates: Map<Text, Latest<Estimate>> = Map(),
+  expected_totals: Map<Text, Latest<Estimate>> = Map(),
 }
   // The stored reports add up to what the contest's own precincts do, taken once each.
   claim every candidate: Text {
@@ -40,7 +43,9 @@ pub type Returns {
 pub fn Returns.new(take contest: Contest) -> Returns {
   claim identical(result.contest, old contest)
   claim every name: Text {
-    result.report(name) is :missing and result.estimate(name) is :missing
+    result.report(name) is :missing
+      and result.estimate(name) is :missing
+      and result.expected(name) is :missing
   }
 
   Returns { contest }
@@ -52,6 +57,10 @@ pub fn Returns.report(self, precinct: Str) -> Latest<Report> {
 
 pub fn Returns.estimate(self, method: Str) -> Latest<Estimate> {
   @estimates.get(method) else :missing
+}
+
+pub fn Returns.expected(self, precinct: Str) -> Latest<Estimate> {
+  @expected_totals.get(precinct) else :missing
 }
 
 // A report that contradicts itself is kept all the same. Refusing it would leave the figures that
@@ -70,6 +79,7 @@ pub fn Returns.add_report(edit self, precinct: Str, revision: Count, take report
 
   claim identical(@contest, old @contest)
   claim every method: Text { @estimate(method) == (old self).estimate(method) }
+  claim every name: Text { @expected(name) == (old self).expected(name) }
 
   // A precinct's new votes take the place of its old ones, and are never added to them.
   claim every candidate: Text {
@@ -95,9 +105,31 @@ pub fn Returns.add_estimate(edit self, method: Str, revision: Count, estimate: E
 
   claim identical(@contest, old @contest)
   claim every precinct: Text { identical(@report(precinct), (old self).report(precinct)) }
+  claim every precinct: Text { @expected(precinct) == (old self).expected(precinct) }
 
   if not @contest.methods.has(method) { fail Unknown.method(method) }
   @estimates[method] = @estimate(method).after(revision, estimate)
+}
+
+// An expected total's revisions are separate from those of the precinct's reports.
+pub fn Returns.add_expected(edit self, precinct: Str, revision: Count, total: Estimate)
+    fails Unknown {
+  claim fails == not (old @contest).precincts.has(precinct)
+  claim if fails { identical(self, old self) }
+  claim if succeeds {
+    @expected(precinct) == (old self).expected(precinct).after(revision, total)
+  }
+
+  claim every other: Text {
+    other == precinct or @expected(other) == (old self).expected(other)
+  }
+
+  claim identical(@contest, old @contest)
+  claim every name: Text { identical(@report(name), (old self).report(name)) }
+  claim every method: Text { @estimate(method) == (old self).estimate(method) }
+
+  if not @contest.precincts.has(precinct) { fail Unknown.precinct(precinct) }
+  @expected_totals[precinct] = @expected(precinct).after(revision, total)
 }
 
 // Two reports from one precinct leave the same figures in either order, and so does a repeat.

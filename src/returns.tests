@@ -36,4 +36,17 @@ test "a precinct or a method has to be the contest's" {
   var returns = Returns(mayor())
   expect returns.add_report("West", 1, report(1, 1, 1)) fails :precinct("West")
   expect returns.add_estimate("fax", 1, Estimate { lower: 0, upper: 0 }) fails :method("fax")
+  expect returns.add_expected("West", 1, Estimate { lower: 0, upper: 0 }) fails :precinct("West")
+}
+
+test "an expected total is revised and disputed apart from the reports" {
+  var returns = counted(mayor(), report(3, 2, 1), 0)
+  returns.add_report("North", 7, report(4, 2, 1))
+  returns.add_expected("North", 2, Estimate { lower: 10, upper: 20 })
+  returns.add_expected("North", 1, Estimate { lower: 30, upper: 40 })
+  expect returns.expected("North") == :current(2, Estimate { lower: 10, upper: 20 })
+  returns.add_expected("North", 2, Estimate { lower: 10, upper: 21 })
+  expect returns.expected("North") == :disputed(2)
+  expect returns.expected("South") == :missing
+  expect returns.report("North") == :current(7, report(4, 2, 1))
 }

@@ -423,3 +423,23 @@ test "final has to be true or false" with scenarios {
     expect run_command("setup feed") == refusal(`feed line 3: "final": ` + reason)
   })
 }
+
+fn expected_line(precinct: Str, revision: Int, lower: Int, upper: Int) -> Text {
+  `{"type": "expected", "contest": "Mayor", `
+    + "\"precinct\": \"{precinct}\", \"revision\": {revision}, "
+    + "\"lower\": {lower}, \"upper\": {upper}}"
+}
+
+test "an expected total that can't be used is refused" with scenarios {
+  (good, bad, reason) = each(
+    ("East", "Est", `the contest has no precinct "Est"`),
+    ("Mayor", "Judge", `there's no contest "Judge"`),
+    ("1800", "-1", `"lower": must be 0 to 10000000000`),
+    ("2100", "-1", `"upper": must be 0 to 10000000000`),
+    (`, "upper": 2100`, "", `"upper": is needed`),
+  )
+  line = expected_line("East", 1, 1800, 2100).replace(good, bad)
+  with_race(Race { others: east(3000), reports: [line] }, () => {
+    expect run_command("setup feed") == refusal("feed line 3: {reason}")
+  })
+}
