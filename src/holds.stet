@@ -5,6 +5,7 @@ import ./returns { Estimate, Report, Returns }
 pub type Hold =
   | precinct(name: Text, ReportFault)
   | method(name: Text, EstimateFault)
+  | expected(precinct: Text, EstimateFault)
   | more_ballots_than_voters(at_least: Int, registered: Total)
 
 pub type ReportFault =
@@ -15,8 +16,14 @@ pub type ReportFault =
   | votes_above_ballots(votes: Total, ballots: Count)
   | ballots_above_registered(ballots: Count, registered: Count)
   | unreported_with_none_outstanding
+  | above_expected(ballots: Count, upper: Count)  // Without registration, nothing limits the rest.
+  | final_below_expected(ballots: Count, lower: Count)
 
-pub type EstimateFault = missing | disputed(revision: Count) | lower_above_upper(Estimate)
+pub type EstimateFault =
+  | missing  // only for a method
+  | disputed(revision: Count)
+  | lower_above_upper(Estimate)
+  | lower_above_registered(lower: Count, registered: Count)  // only for an expected total
 
 pub fn find(received: Returns) -> List<Hold> {
   // Nothing inconsistent gets by, and nothing else is held.
@@ -36,7 +43,8 @@ pub fn find(received: Returns) -> List<Hold> {
   for name, precinct in received.contest.precincts {
     invariant holds.is_empty()
       == (has_estimates and every done, each in received.contest.precincts {
-        _rest.has(done) or is_accounted_for(received, done, each)
+        _rest.has(done)
+          or (is_accounted_for(received, done, each) and fits_expected_total(received, done, each))
       })
 
     faults: List<ReportFault> = match received.report(name) {
@@ -51,6 +59,8 @@ pub fn find(received: Returns) -> List<Hold> {
 
       holds.push(:precinct(name, fault))
     }
+
+    holds.append(expected_total_holds(received, name, precinct))
   }
 
   // An upper estimate that's above the electorate is only cautious, but a lower one can't be true.
@@ -65,7 +75,7 @@ pub fn find(received: Returns) -> List<Hold> {
 pub spec fn is_consistent(received: Returns) -> Bool {
   (every method in received.contest.methods { has_usable_estimate(received, method) })
     and (every name, precinct in received.contest.precincts {
-      is_accounted_for(received, name, precinct)
+      is_accounted_for(received, name, precinct) and fits_expected_total(received, name, precinct)
     })
     and fits_the_electorate(received)
 }
@@ -81,6 +91,19 @@ spec fn is_accounted_for(received: Returns, name: Str, precinct: Precinct) -> Bo
     :disputed(_) => false
     :current(_, report) => is_possible(received.contest, precinct, report)
   }
+}
+
+// Any expected total could be true. A final count has reached it, and one that isn't final still
+// has a limit.
+spec fn fits_expected_total(received: Returns, name: Str, precinct: Precinct) -> Bool {
+  :current(_, total) = received.expected(name) else return received.expected(name) is :missing
+  total.lower <= total.upper
+    and total.lower <= (precinct.registered else total.lower)
+    and match received.report(name) {
+      :current(_, report) if report.final => report.ballots >= total.lower
+      :current(_, report) => report.ballots <= total.upper or precinct.registered is not none
+      :missing | :disputed(_) => true
+    }
 }
 
 spec fn fits_the_electorate(received: Returns) -> Bool {
@@ -148,11 +171,39 @@ fn report_faults(contest: Contest, precinct: Precinct, report: Report) -> List<R
   faults
 }
 
+fn expected_total_holds(received: Returns, name: Str, precinct: Precinct) -> List<Hold> {
+  claim result.is_empty() == fits_expected_total(received, name, precinct)
+
+  total = match received.expected(name) {
+    :missing => return []
+    :disputed(revision) => return [:expected(name, :disputed(revision))]
+    :current(_, current) => current
+  }
+
+  var holds = List<Hold>()
+  if total.lower > total.upper { holds.push(:expected(name, :lower_above_upper(total))) }
+  if precinct.registered is some(registered) and total.lower > registered {
+    holds.push(:expected(name, :lower_above_registered(total.lower, registered)))
+  }
+
+  :current(_, Report { ballots, final, .. }) = received.report(name) else return holds
+  if final and ballots < total.lower {
+    holds.push(:precinct(name, :final_below_expected(ballots, total.lower)))
+  }
+
+  if not final and ballots > total.upper and precinct.registered is none {
+    holds.push(:precinct(name, :above_expected(ballots, total.upper)))
+  }
+
+  holds
+}
+
 Hold is Shown {
   fn text(self) -> Text {
     match self {
       :precinct(name, fault) => "Precinct {name} {fault}."
       :method(name, fault) => "The estimate for {name} {fault}."
+      :expected(name, fault) => "The expected total for {name} {fault}."
       :more_ballots_than_voters(at_least, registered) =>
         "The count and the lower estimates come to {at_least.with_noun("ballot")}, "
           + "but the contest has {registered.with_noun("registered voter")}."
@@ -174,6 +225,11 @@ ReportFault is Shown {
         "has {ballots.with_noun("ballot")} and {registered.with_noun("registered voter")}"
       :unreported_with_none_outstanding =>
         "hasn't reported, but no ballots are said to be outstanding"
+      :above_expected(ballots, upper) =>
+        "has {ballots.with_noun("ballot")}, above the {upper.with_commas()} expected, "
+          + "and isn't final"
+      :final_below_expected(ballots, lower) => "is final with {ballots.with_noun("ballot")}, "
+        + "but at least {lower.with_noun("was", "were")} expected"
     }
   }
 }
@@ -185,6 +241,8 @@ EstimateFault is Shown {
       :disputed(revision) => "has different figures with revision {revision}"
       :lower_above_upper(Estimate { lower, upper }) =>
         "has a lower limit of {lower.with_commas()}, above its upper limit of {upper.with_commas()}"
+      :lower_above_registered(lower, registered) => "has a lower limit of {lower.with_commas()}, "
+        + "above its {registered.with_noun("registered voter")}"
     }
   }
 }

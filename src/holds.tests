@@ -82,3 +82,57 @@ test "the lower estimates have to fit the electorate, if its size is known" {
       []
     }
 }
+
+// North has these ballots, and is expected to end with `lower` to `upper`.
+fn expecting(
+  lower: Count,
+  upper: Count,
+  ballots: Count,
+  final: Bool,
+  registered: Count? = 1000,
+) -> List<Text> {
+  var contest = mayor()
+  contest.precincts["North"] = Precinct { registered }
+  var returns = counted(contest, Report { ..report(ballots, 0, 0), final }, 0)
+  returns.add_expected("North", 1, Estimate { lower, upper })
+  messages(returns)
+}
+
+test "an expected total has to make sense, even once the report is final" {
+  final = each(true, false)
+  expect expecting(1000, 1000, 1000, final).is_empty()
+  expect expecting(1000, 9000, 1000, final).is_empty()
+  expect expecting(6, 5, 6, final)
+    == ["The expected total for North has a lower limit of 6, above its upper limit of 5."]
+}
+
+test "every hold on an expected total is listed" {
+  expect expecting(1001, 5, 1, true) == [
+    "The expected total for North has a lower limit of 1,001, above its upper limit of 5.",
+    "The expected total for North has a lower limit of 1,001, above its 1,000 registered voters.",
+    "Precinct North is final with 1 ballot, but at least 1,001 were expected.",
+  ]
+}
+
+test "a final count has to reach the lower limit, and may pass the upper one" {
+  expect expecting(1, 5, 0, true)
+    == ["Precinct North is final with 0 ballots, but at least 1 was expected."]
+  expect expecting(1, 5, each(1, 6), true, each<Count?>(1000, none)).is_empty()
+}
+
+test "an unfinished count above the upper limit needs a figure for registered voters" {
+  expect expecting(1, 5, 5, false, none).is_empty()
+  expect expecting(1, 5, 6, false).is_empty()
+  expect expecting(1, 5, 6, false, none)
+    == ["Precinct North has 6 ballots, above the 5 expected, and isn't final."]
+}
+
+test "a disputed expected total holds even a final report, until a higher revision" {
+  var returns = counted(mayor(), Report { ..report(3, 2, 1), final: true }, 0)
+  returns.add_expected("North", 1, Estimate { lower: 5, upper: 6 })
+  returns.add_expected("North", 1, Estimate { lower: 5, upper: 7 })
+  expect messages(returns)
+    == ["The expected total for North has different figures with revision 1."]
+  returns.add_expected("North", 2, Estimate { lower: 5, upper: 7 })
+  expect find(returns).is_empty()
+}
