@@ -26,9 +26,9 @@ pub data Assessment {
 
 // What the labels allow for.
 pub data Allowance {
-  estimate: Outstanding,
+  estimate: Outstanding,  // the methods' estimates and the precincts' remainders together
   outstanding: Total,  // the upper estimate with the extras, or the empty precincts' floor if more
-  margin: Total,       // the largest gap that's too close to call
+  margin: Total,  // the largest gap that's too close to call
 
   // These are given only if their floor is above the upper estimate with the extras.
   raised_for: EmptyPrecincts? = none,
@@ -107,7 +107,7 @@ pub fn assess(received: Returns, margins: Margins) -> Assessment {
 
   if not assessment.holds.is_empty() { return assessment }
 
-  estimate = received.outstanding() else panic("a missing estimate holds the contest")
+  estimate = received.outstanding() else panic("an unknown estimate or remainder holds the contest")
   empty = received.empty_precincts()
   padded = margins.padded(estimate.upper)
   outstanding = max(padded, margins.floor(empty.registered))

@@ -37,8 +37,8 @@ pub fn find(received: Returns) -> List<Hold> {
     if estimate_fault(received, method) is some(fault) { holds.push(:method(method, fault)) }
   }
 
-  outstanding = received.outstanding()
-  is_complete = outstanding?.upper == 0
+  // A remainder is one precinct's own, so only a method's estimate can cover another's ballots.
+  is_none_estimated = received.estimated()?.upper == 0
   spec has_estimates = holds.is_empty()
   for name, precinct in received.contest.precincts {
     invariant holds.is_empty()
@@ -48,7 +48,11 @@ pub fn find(received: Returns) -> List<Hold> {
       })
 
     faults: List<ReportFault> = match received.report(name) {
-      :missing => if is_complete { [:unreported_with_none_outstanding] } else { [] }
+      :missing => if is_none_estimated and received.expected(name) is :missing {
+        [:unreported_with_none_outstanding]
+      } else {
+        []
+      }
       :disputed(revision) => [:disputed(revision)]
       :current(_, report) => report_faults(received.contest, precinct, report)
     }
@@ -64,7 +68,7 @@ pub fn find(received: Returns) -> List<Hold> {
   }
 
   // An upper estimate that's above the electorate is only cautious, but a lower one can't be true.
-  if outstanding is some(range) and received.contest.registered() is some(registered) {
+  if received.outstanding() is some(range) and received.contest.registered() is some(registered) {
     at_least = received.ballots() + range.lower
     if at_least > registered { holds.push(:more_ballots_than_voters(at_least, registered)) }
   }
@@ -87,7 +91,7 @@ spec fn has_usable_estimate(received: Returns, method: Str) -> Bool {
 // A precinct's ballots are in a report that could be true, or else may be among the outstanding.
 spec fn is_accounted_for(received: Returns, name: Str, precinct: Precinct) -> Bool {
   match received.report(name) {
-    :missing => received.exact_upper() > 0
+    :missing => received.expected(name) is not :missing or received.estimated_upper() > 0
     :disputed(_) => false
     :current(_, report) => is_possible(received.contest, precinct, report)
   }

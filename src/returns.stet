@@ -1,6 +1,6 @@
 // What has come in for one contest: each precinct's latest report and expected total, and the
 // latest estimates.
-import ./contest { Contest, Count, Total }
+import ./contest { Contest, Count, Precinct, Total }
 import ./latest { Latest }
 
 // All that a precinct has counted so far, and not what it has added since its last report.
@@ -241,10 +241,77 @@ internal fn Returns.empty_precincts(self) -> EmptyPrecincts {
   EmptyPrecincts { precincts, registered }
 }
 
-// The fewest and the most ballots still to be counted, over all of the voting methods.
+// What a precinct with an expected total has still to count. It's `over` if its count has passed
+// the upper limit, and then only its registered voters limit the rest.
+pub data Remainder { precinct: Text, lower: Count, upper: Count, over: Bool }
+
+spec fn Returns.is_counting_down(self, precinct: Str) -> Bool {
+  @expected(precinct) is not :missing and not is_final(@report(precinct))
+}
+
+spec fn Returns.is_over(self, precinct: Str) -> Bool {
+  @expected(precinct) is :current(_, total) and ballots_in(@report(precinct)) > total.upper
+}
+
+spec fn Returns.lower_remainder(self, precinct: Str) -> Int {
+  :current(_, total) = @expected(precinct) else return 0
+  if is_final(@report(precinct)) or @is_over(precinct) { return 0 }
+  max(total.lower - ballots_in(@report(precinct)), 0)
+}
+
+spec fn Returns.upper_remainder(self, precinct: Str) -> Int {
+  :current(_, total) = @expected(precinct) else return 0
+  if is_final(@report(precinct)) { return 0 }
+  limit = if @is_over(precinct) { @registered_in(precinct) } else { total.upper }
+  max(limit - ballots_in(@report(precinct)), 0)
+}
+
+spec fn Returns.is_remainder_known(self, name: Str, precinct: Precinct) -> Bool {
+  not @is_counting_down(name)
+    or (@expected(name) is :current(_, _)
+      and (precinct.registered is not none or not @is_over(name)))
+}
+
+// Returns none for a precinct that's over, and has no figure for its registered voters.
+fn remainder(precinct: Str, total: Estimate, count: Count, registered: Count?) -> Remainder? {
+  if count <= total.upper {
+    lower = max(total.lower - count, 0)
+    return Remainder { precinct, lower, upper: total.upper - count, over: false }
+  }
+
+  // A count above the registered voters has none left to come, and holds the contest.
+  voters = try registered
+  Remainder { precinct, lower: 0, upper: max(voters - count, 0), over: true }
+}
+
+// The remainders of the precincts that aren't final, in the order of the setup. Returns none if one
+// of them isn't known.
+fn Returns.remainders(self) -> List<Remainder>? {
+  claim (result is not none)
+    == every name, precinct in @contest.precincts { @is_remainder_known(name, precinct) }
+
+  claim if result is some(found) {
+    found.sum(each => each.lower) == @contest.precincts.keys().sum(name => @lower_remainder(name))
+      and found.sum(each => each.upper)
+        == @contest.precincts.keys().sum(name => @upper_remainder(name))
+  }
+
+  var found = List<Remainder>()
+  for name, precinct in @contest.precincts {
+    if @expected(name) is :missing { continue }
+    latest = @report(name)
+    if latest is :current(_, report) and report.final { continue }
+    :current(_, total) = @expected(name) else return none
+    found.push(try remainder(name, total, ballots_in(latest), precinct.registered))
+  }
+
+  found
+}
+
+// The fewest and the most ballots still to be counted.
 pub data Outstanding { lower: Total, upper: Total }
 
-pub spec fn Returns.exact_lower(self) -> Int {
+spec fn Returns.estimated_lower(self) -> Int {
   @contest.methods.sum(method => if @estimate(method) is :current(_, each) {
     each.lower
   } else {
@@ -252,7 +319,7 @@ pub spec fn Returns.exact_lower(self) -> Int {
   })
 }
 
-pub spec fn Returns.exact_upper(self) -> Int {
+pub spec fn Returns.estimated_upper(self) -> Int {
   @contest.methods.sum(method => if @estimate(method) is :current(_, each) {
     each.upper
   } else {
@@ -260,11 +327,12 @@ pub spec fn Returns.exact_upper(self) -> Int {
   })
 }
 
-// Returns none unless every method has an estimate, since an unknown number isn't zero.
-pub fn Returns.outstanding(self) -> Outstanding? {
+// The sum of the methods' estimates. Returns none unless every method has one, since an unknown
+// number isn't zero.
+internal fn Returns.estimated(self) -> Outstanding? {
   claim (result is not none) == @contest.methods.all(method => @estimate(method) is :current(_, _))
   claim if result is some(range) {
-    range.lower == @exact_lower() and range.upper == @exact_upper()
+    range.lower == @estimated_lower() and range.upper == @estimated_upper()
   }
 
   var lower = 0, upper = 0
@@ -275,4 +343,29 @@ pub fn Returns.outstanding(self) -> Outstanding? {
   }
 
   Outstanding { lower, upper }
+}
+
+pub spec fn Returns.exact_lower(self) -> Int {
+  @estimated_lower() + @contest.precincts.keys().sum(name => @lower_remainder(name))
+}
+
+pub spec fn Returns.exact_upper(self) -> Int {
+  @estimated_upper() + @contest.precincts.keys().sum(name => @upper_remainder(name))
+}
+
+// The methods' estimates and the precincts' remainders together. Returns none unless all are known.
+pub fn Returns.outstanding(self) -> Outstanding? {
+  claim (result is not none)
+    == (@contest.methods.all(method => @estimate(method) is :current(_, _))
+      and every name, precinct in @contest.precincts { @is_remainder_known(name, precinct) })
+  claim if result is some(range) {
+    range.lower == @exact_lower() and range.upper == @exact_upper()
+  }
+
+  estimated = try @estimated()
+  remainders = try @remainders()
+  Outstanding {
+    lower: estimated.lower + remainders.sum(each => each.lower),
+    upper: estimated.upper + remainders.sum(each => each.upper),
+  }
 }

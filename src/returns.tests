@@ -50,3 +50,17 @@ test "an expected total is revised and disputed apart from the reports" {
   expect returns.expected("South") == :missing
   expect returns.report("North") == :current(7, report(4, 2, 1))
 }
+
+test "outstanding ballots are unknown while a remainder is" {
+  var contest = mayor()
+  contest.precincts["North"] = Precinct {}
+  var returns = counted(contest, report(3, 2, 1), 100)
+  returns.add_expected("North", 1, Estimate { lower: 7, upper: 9 })
+  expect returns.outstanding() == Outstanding { lower: 1, upper: 103 }
+
+  // The total is disputed, or else the precinct is over it.
+  returns.add_expected("North", each(1, 2), Estimate { lower: 0, upper: 5 })
+  expect returns.outstanding() is none
+  returns.add_report("North", 2, Report { ..report(3, 2, 1), final: true })
+  expect returns.outstanding() == Outstanding { lower: 0, upper: 100 }
+}

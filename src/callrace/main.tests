@@ -226,8 +226,14 @@ test "a precinct that's still out isn't shown as reporting" with scenarios {
   })
 }
 
-// A leads by 600 to 400 in West. `others` are the precincts after it, and `upper` is the estimate.
-data Race { others: Text, margins: Text = "", upper: Int = 1, reports: List<Text> = [] }
+// A leads by 600 to 400 in West. `others` are the precincts after it, and the limits are mail's.
+data Race {
+  others: Text,
+  margins: Text = "",
+  lower: Int = 0,
+  upper: Int = 1,
+  reports: List<Text> = [],
+}
 
 fn east(registered: Int) -> Text { "\"East\": \{\"registered\": {registered}}" }
 
@@ -237,15 +243,19 @@ fn report_line(precinct: Str, revision: Int, a: Int, b: Int) -> Text {
     + "\"votes\": \{\"A\": {a}, \"B\": {b}}}"
 }
 
+fn feed_lines(race: Race) -> List<Text> {
+  estimate = `{"type": "estimate", "contest": "Mayor", "method": "mail", "revision": 1, `
+    + "\"lower\": {race.lower}, \"upper\": {race.upper}}"
+  [estimate, report_line("West", 1, 600, 400)] + race.reports
+}
+
 fn with_race(race: Race, scene: fn()) {
   race_setup = """
     \{"margins": \{{race.margins}}, "contests": \{"Mayor": \{
       "seats": 1, "rule": \{"type": "plurality"}, "candidates": ["A", "B"], "methods": ["mail"],
       "precincts": \{"West": \{"registered": 1500}, {race.others}}}}}
     """
-  estimate = `{"type": "estimate", "contest": "Mayor", "method": "mail", "revision": 1, `
-    + "\"lower\": 0, \"upper\": {race.upper}}"
-  race_feed = ([estimate, report_line("West", 1, 600, 400)] + race.reports).join("\n")
+  race_feed = feed_lines(race).join("\n")
   scenarios.run(main, autostart: false, files: [("setup", race_setup), ("feed", race_feed)], scene)
 }
 
@@ -441,5 +451,156 @@ test "an expected total that can't be used is refused" with scenarios {
   line = expected_line("East", 1, 1800, 2100).replace(good, bad)
   with_race(Race { others: east(3000), reports: [line] }, () => {
     expect run_command("setup feed") == refusal("feed line 3: {reason}")
+  })
+}
+
+// East has 3,000 registered voters, and is expected to end with 1,800 to 2,100 ballots.
+fn countdown(lines: List<Text>) -> Race {
+  Race { others: east(3000), upper: 0, reports: [expected_line("East", 1, 1800, 2100)] + lines }
+}
+
+// A report that leaves A's lead as it was. An odd ballot is blank.
+fn even_report(ballots: Int) -> Text {
+  half = ballots / 2
+  report_line("East", 1, half, half).replace("\"ballots\": {2 * half}", "\"ballots\": {ballots}")
+}
+
+// The outstanding ballots, and those that calls allow for, as the text has them.
+fn outstanding_line() -> Text {
+  run_command("setup feed").stdout.lines()[2].trim().trim_suffix(", and a margin of 0 votes.")
+}
+
+test "a precinct's reports count its expected total down" with scenarios {
+  (report, outstanding, outcome) = each(
+    (even_report(1900), "0 to 200 outstanding. Calls allow for 200", no_call),
+    (even_report(1901), "0 to 199 outstanding. Calls allow for 199", a_wins),
+    (even_report(2100), "0 outstanding. Calls allow for 0", a_wins),
+    (even_report(2101), "0 to 899 outstanding. Calls allow for 899", no_call),
+    (marked(even_report(2101)), "0 outstanding. Calls allow for 0", a_wins),
+    (even_report(3000), "0 outstanding. Calls allow for 0", a_wins),
+  )
+  with_race(countdown([report]), () => {
+    expect outstanding_line() == outstanding
+    expect calls() == outcome
+  })
+}
+
+test "a correction that withdraws ballots puts them back among the outstanding" with scenarios {
+  count = marked(report_line("East", 1, 700, 1300))
+  withdrawal = report_line("East", 2, 700, 100)
+  lowered = expected_line("East", 2, 800, 900)
+  (lines, outstanding, outcome) = each<(List<Text>, Str, Str)>(
+    ([count], "0 outstanding. Calls allow for 0", b_wins),
+    ([count, withdrawal], "1,000 to 1,300 outstanding. Calls allow for 1,300", no_call),
+    ([count, marked(withdrawal), lowered], "0 outstanding. Calls allow for 0", a_wins),
+  )
+  race = countdown(lines)
+  with_race(race, () => {
+    expect outstanding_line() == outstanding
+    expect calls() == outcome
+    expect_the_same_backward(race)
+  })
+}
+
+fn expect_the_same_backward(race: Race) {
+  backward = feed_lines(race).reversed().join("\n")
+  expect run_command("setup", input: backward) == run_command("setup feed")
+  expect run_command("--json setup", input: backward) == run_command("--json setup feed")
+}
+
+test "the extras are added to the estimates and the remainders together" with scenarios {
+  (report, outstanding, outcome) = each(
+    (even_report(1950), "20 to 200 outstanding. Calls allow for 220", no_call),
+    (even_report(1970), "20 to 180 outstanding. Calls allow for 198", a_wins),
+    (marked(even_report(1970)), "20 to 50 outstanding. Calls allow for 55", a_wins),
+  )
+  race = Race { ..countdown([report]), margins: `"extra_percent": 10`, lower: 20, upper: 50 }
+  with_race(race, () => {
+    expect outstanding_line() == outstanding
+    expect calls() == outcome
+  })
+}
+
+// East hasn't reported, and this is its only expected total.
+fn expecting(lower: Int, upper: Int) -> Race {
+  Race { others: east(3000), upper: 0, reports: [expected_line("East", 1, lower, upper)] }
+}
+
+test "an expected total covers an unreported precinct, and the floor still applies" with scenarios {
+  (race, outstanding) = each(
+    (expecting(1800, 2100), "1,800 to 2,100 outstanding. Calls allow for 3,000"),
+    (expecting(0, 0), "0 outstanding. Calls allow for 3,000"),
+    (expecting(3000, 3100), "3,000 to 3,100 outstanding. Calls allow for 3,100"),
+    (
+      Race { ..countdown([]), lower: 1700, upper: 1701 },
+      "3,500 to 3,801 outstanding. Calls allow for 3,801",
+    ),
+  )
+  with_race(race, () => {
+    expect outstanding_line() == outstanding
+    expect calls() == no_call
+  })
+}
+
+// East is final. Five more precincts haven't reported, and all but Pine have an expected total.
+fn five_more(moor: (Int, Int), pine: List<Text>) -> Race {
+  totals = [("Dale", 10, 40), ("Hill", 60, 60), ("Lake", 0, 40), ("Moor", moor.0, moor.1)]
+  lines = totals.map(((name, lower, upper)) => expected_line(name, 1, lower, upper))
+  Race {
+    ..countdown([marked(even_report(2000))] + lines + pine),
+    others: east(3000) + `, "Dale": {}, "Hill": {}, "Lake": {}, "Moor": {}, "Pine": {}`,
+  }
+}
+
+test "the precincts' remainders add up" with scenarios {
+  with_race(five_more((5, 20), [expected_line("Pine", 1, 0, 0)]), () => {
+    expect outstanding_line() == "75 to 160 outstanding. Calls allow for 160"
+    expect calls() == a_wins
+  })
+}
+
+test "each hold that involves an expected total has its own words" with scenarios {
+  (race, hold) = each(
+    (
+      Race { ..countdown([even_report(2101)]), others: `"East": {}` },
+      "Precinct East has 2,101 ballots, above the 2,100 expected, and isn't final.",
+    ),
+    (
+      countdown([
+        marked(report_line("East", 1, 700, 1300)),
+        marked(report_line("East", 2, 700, 100)),
+      ]),
+      "Precinct East is final with 800 ballots, but at least 1,800 were expected.",
+    ),
+    (
+      countdown([expected_line("East", 1, 1800, 2101)]),
+      "The expected total for East has different figures with revision 1.",
+    ),
+    (
+      expecting(2100, 1800),
+      "The expected total for East has a lower limit of 2,100, above its upper limit of 1,800.",
+    ),
+    (
+      expecting(3001, 3100),
+      "The expected total for East has a lower limit of 3,001, above its 3,000 registered voters.",
+    ),
+    (
+      Race { ..countdown([]), lower: 1701, upper: 1701 },
+      "The count and the lower estimates come to 4,501 ballots, "
+        + "but the contest has 4,500 registered voters.",
+    ),
+    (
+      five_more((5, 20), []),
+      "Precinct Pine hasn't reported, but no ballots are said to be outstanding.",
+    ),
+    (
+      countdown([even_report(3001)]),
+      "Precinct East has 3,001 ballots and 3,000 registered voters.",
+    ),
+  )
+  with_race(race, () => {
+    expect field("holds") == json.encode([hold])
+    expect calls() == "held: A undecided, B undecided"
+    expect_the_same_backward(race)
   })
 }
