@@ -55,6 +55,7 @@ pub type Latest<T: Owned> = latest.Latest<T>
 pub type Assessment = assessment.Assessment
 pub type Status = assessment.Status
 pub type Allowance = assessment.Allowance
+pub type Remainder = returns.Remainder
 pub type EmptyPrecincts = returns.EmptyPrecincts
 pub type Standing = assessment.Standing
 pub type Label = projection.Label

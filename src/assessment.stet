@@ -1,10 +1,11 @@
 // Puts the returns, the checks and the projection together into what the desk may say of a contest.
+import json { Json }
 import ./contest { Rules, Total }
 import ./holds { Hold }
 import ./margins { Margins }
 import ./obstacles { Obstacle }
 import ./projection { Label, Projection }
-import ./returns { EmptyPrecincts, Outstanding, Returns }
+import ./returns { EmptyPrecincts, Outstanding, Remainder, Returns }
 
 pub table Status | headline: Str {
   held           | "on hold"
@@ -30,9 +31,14 @@ pub data Allowance {
   outstanding: Total,  // the upper estimate with the extras, or the empty precincts' floor if more
   margin: Total,  // the largest gap that's too close to call
 
+  // The precincts whose upper remainder is above 0, with the largest first.
+  remaining: List<Remainder> = [],
+
   // These are given only if their floor is above the upper estimate with the extras.
   raised_for: EmptyPrecincts? = none,
 }
+
+pub Allowance is Json { omits_defaults = true }
 
 pub data Standing {
   name: Text,
@@ -108,6 +114,7 @@ pub fn assess(received: Returns, margins: Margins) -> Assessment {
   if not assessment.holds.is_empty() { return assessment }
 
   estimate = received.outstanding() else panic("an unknown estimate or remainder holds the contest")
+  remaining = received.remaining() else panic("an unknown remainder holds the contest")
   empty = received.empty_precincts()
   padded = margins.padded(estimate.upper)
   outstanding = max(padded, margins.floor(empty.registered))
@@ -129,7 +136,7 @@ pub fn assess(received: Returns, margins: Margins) -> Assessment {
   // Labeling leaves the names where they were.
   prove assessment.candidates.map(each => each.name) == names
   raised_for = if outstanding > padded { empty } else { none }
-  assessment.allowance = Allowance { estimate, outstanding, margin, raised_for }
+  assessment.allowance = Allowance { estimate, outstanding, margin, remaining, raised_for }
   assessment.status = status(now, assessment.candidates)
   prove is_read_from(assessment, now, received.contest.rules())
   assessment

@@ -308,6 +308,15 @@ fn Returns.remainders(self) -> List<Remainder>? {
   found
 }
 
+// The precincts that may have more ballots to count, from the most to the fewest. Ties keep the
+// order of the setup.
+internal fn Returns.remaining(self) -> List<Remainder>? {
+  var found = try @remainders()
+  found.retain(each => each.upper > 0)
+  found.sort_by(each => -each.upper)
+  found
+}
+
 // The fewest and the most ballots still to be counted.
 pub data Outstanding { lower: Total, upper: Total }
 

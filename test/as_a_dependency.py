@@ -58,10 +58,35 @@ fn an_empty_precinct() {
   Console.print("{allowance.outstanding}: {empty.precincts[0]} has {empty.registered}")
 }
 
+fn a_countdown() {
+  var desk = Desk(callrace.read_setup(
+    `{"margins": {}, "contests": {"Clerk": {"seats": 1, "rule": {"type": "plurality"},`
+      + `"candidates": ["Cy"], "methods": ["mail"], "precincts": {"East": {}}}}}`
+  ))
+  desk.apply(:estimate(callrace.EstimateUpdate {
+    contest: "Clerk", method: "mail", revision: 1, lower: 0, upper: 0,
+  }))
+  desk.apply(:expected(callrace.ExpectedUpdate {
+    contest: "Clerk", precinct: "East", revision: 1, lower: 70, upper: 90,
+  }))
+  allowance = desk.assess("Clerk").allowance else return
+  east: callrace.Remainder = allowance.remaining[0]
+  Console.print("{east.precinct}: {east.lower} to {east.upper}, {east.over}")
+
+  desk.apply(:report(callrace.ReportUpdate {
+    contest: "Clerk", precinct: "East", revision: 1, ballots: 60,
+    votes: Map.of_pairs([("Cy", 60)]), final: true,
+  }))
+  for hold in desk.assess("Clerk").holds {
+    if hold is :precinct(_, :final_below_expected(_, lower)) { Console.print("{lower}: {hold}") }
+  }
+}
+
 fn main() {
   one_contest()
   an_election()
   an_empty_precinct()
+  a_countdown()
 }
 """
 
@@ -71,6 +96,8 @@ mail: The estimate for mail is missing.
 won
 there's no contest "Judge"
 900: East has 900
+East: 70 to 90, false
+70: Precinct East is final with 60 ballots, but at least 70 were expected.
 """
 
 with tempfile.TemporaryDirectory() as project:

@@ -604,3 +604,66 @@ test "each hold that involves an expected total has its own words" with scenario
     expect_the_same_backward(race)
   })
 }
+
+test "the text and the JSON say where the ballots are" with scenarios {
+  with_race(countdown([]), () => {
+    expect run_command("setup feed").stdout.lines() == [
+      "Mayor: not ready to call",
+      "  1,000 ballots counted, from 1 of 2 precincts.",
+      "  1,800 to 2,100 outstanding. Calls allow for 3,000, and a margin of 0 votes.",
+      "  That's raised for 1 precinct with 3,000 registered and no ballots counted.",
+      "  Still to count in 1 precinct: East (1,800 to 2,100).",
+      "  Candidate  Label      Votes  At most  Place",
+      "  A          undecided    600    3,600  1 to 2",
+      "  B          undecided    400    3,400  1 to 2",
+      "  - A: Leads B by 200 for first place, and the outstanding ballots could decide it.",
+      "  - B: Trails A by 200 for first place, and the outstanding ballots could decide it.",
+    ]
+    expect field("allowance")
+      == `{"estimate":{"lower":1800,"upper":2100},"outstanding":3000,"margin":0,`
+        + `"remaining":[{"precinct":"East","lower":1800,"upper":2100,"over":false}],`
+        + `"raised_for":{"precincts":["East"],"registered":3000}}`
+  })
+}
+
+test "a precinct that's over its expected total is marked" with scenarios {
+  with_race(countdown([even_report(2101)]), () => {
+    expect run_command("setup feed").stdout.lines()[3]
+      == "  Still to count in 1 precinct: East (0 to 899, over its expected total)."
+    expect field("allowance")
+      == `{"estimate":{"lower":0,"upper":899},"outstanding":899,"margin":0,`
+        + `"remaining":[{"precinct":"East","lower":0,"upper":899,"over":true}]}`
+  })
+}
+
+test "the largest remainders come first, and the text names three" with scenarios {
+  (moor, names, text) = each<((Int, Int), List<Text>, Str)>(
+    (
+      (5, 20),
+      ["Hill", "Dale", "Lake", "Moor"],
+      "4 precincts: Hill (60), Dale (10 to 40), Lake (0 to 40), and 1 more",
+    ),
+    ((0, 0), ["Hill", "Dale", "Lake"], "3 precincts: Hill (60), Dale (10 to 40), Lake (0 to 40)"),
+  )
+  race = five_more(moor, [expected_line("Pine", 1, 0, 0)])
+  with_race(race, () => {
+    allowance = json.parse(field("allowance"))
+    expect allowance.at("remaining").items().map(each => each.at("precinct").json())
+      == names.map(name => json.encode(name))
+    expect run_command("setup feed").stdout.lines()[3] == "  Still to count in {text}."
+    expect_the_same_backward(race)
+  })
+}
+
+test "no precinct is listed if nothing remains, or the contest is held" with scenarios {
+  race = each(
+    countdown([even_report(2100)]),
+    countdown([even_report(3000)]),
+    countdown([marked(even_report(1900))]),
+    five_more((5, 20), []),
+  )
+  with_race(race, () => {
+    expect not run_command("setup feed").stdout.contains("Still to count")
+    expect not run_command("--json setup feed").stdout.contains("remaining")
+  })
+}

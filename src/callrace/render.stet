@@ -1,5 +1,5 @@
 // Writes assessments as text for people, or as JSON for a map.
-import callrace { Allowance, Assessment, Finish, Label, Standing, Status }
+import callrace { Allowance, Assessment, Finish, Label, Remainder, Standing, Status }
 import json { Json }
 import printf
 import unicode
@@ -38,7 +38,23 @@ fn allowance_text(allowance: Allowance) -> Text {
     )
   }
 
+  if not allowance.remaining.is_empty() { text += remaining_text(allowance.remaining) }
+
   text
+}
+
+const most_named = 3
+
+fn remaining_text(remaining: [Remainder]) -> Text {
+  var parts = remaining.first_items(most_named).map(remainder_text)
+  unnamed = remaining.size - most_named
+  if unnamed > 0 { parts.push("and {unnamed.with_commas()} more") }
+  line("  Still to count in {remaining.size.with_noun("precinct")}: {parts.join(", ")}.")
+}
+
+fn remainder_text(remainder: Remainder) -> Text {
+  note = if remainder.over { ", over its expected total" } else { "" }
+  "{remainder.precinct} ({span(remainder.lower, remainder.upper)}{note})"
 }
 
 fn candidate_table(assessment: Assessment) -> Text {
