@@ -1,3 +1,4 @@
+import random
 import ./contest { Base, Contest, Count, Majority, Percent, Precinct, Primary, Rule }
 import ./model
 import ./obstacles { OpenPlace }
@@ -303,5 +304,156 @@ test "calls allow for the voters of any precincts that have nothing counted" (
       assessment.candidates.first_where(each => each.name == name) else panic("everyone is listed")
     expect standing.label == model.agreed_label(rules, ends, at, margin)
     expect standing.finish?.most_votes == votes[at] + outstanding
+  }
+}
+
+type Three = Int where 0 <= it <= 3
+
+// What a small precinct sends. Each list is in the order of its revisions.
+data Countdown { registered: Few?, totals: Totals, counts: Counts }
+
+type Totals = List<(Three, Pair)> where it.size <= 2       // a lower limit, and the room above it
+type Counts = List<(Pair, Pair, Bool)> where it.size <= 2  // Ann's and Bo's votes, and `final`
+type Countdowns = List<Countdown> where 1 <= it.size <= 3
+
+// The model of one precinct, from its last revisions.
+data Modeled {
+  is_held: Bool,
+  empty_voters: Int,
+  lower: Int = 0,
+  upper: Int = 0,
+  over: Bool = false,
+}
+
+fn Countdown.votes(self) -> (Int, Int) {
+  (ann, bo, _) = @counts.last() else return (0, 0)
+  (ann, bo)
+}
+
+fn Countdown.modeled(self, mail: Int) -> Modeled {
+  count = @votes().0 + @votes().1
+  final = @counts.last() is some((_, _, true))
+  empty_voters = if count == 0 and not final { @registered else 0 } else { 0 }
+  is_too_many = @registered is some(voters) and count > voters
+  (lower, room) = @totals.last()
+    else return Modeled { is_held: is_too_many or (@counts.is_empty() and mail == 0), empty_voters }
+
+  is_held = is_too_many or (@registered is some(voters) and lower > voters)
+  if final {
+    return Modeled { is_held: is_held or count < lower, empty_voters }
+  }
+
+  if count <= lower + room {
+    return Modeled {
+      is_held,
+      empty_voters,
+      lower: max(lower - count, 0),
+      upper: lower + room - count,
+    }
+  }
+
+  registered = @registered else return Modeled { is_held: true, empty_voters }
+  Modeled { is_held, empty_voters, upper: registered - count, over: true }
+}
+
+type Line = report(Text, Count, Report) | expected(Text, Count, Estimate) | mail(Estimate)
+
+// North has no expected total. The lines are shuffled by the seed.
+fn with_countdowns(
+  rule: Rule,
+  north: Figures,
+  wards: Countdowns,
+  mail: Estimate,
+  seed: u64,
+) -> Returns {
+  var precincts =
+    Map<Text, Precinct>.of_pairs([("North", Precinct { registered: north.report().ballots })])
+  var lines: List<Line> = [:report("North", 1, north.report()), :mail(mail)]
+  for at, ward in wards {
+    name = "Ward {at}"
+    precincts[name] = Precinct { registered: ward.registered }
+    for revision, (lower, room) in ward.totals {
+      lines.push(:expected(name, revision, Estimate { lower, upper: lower + room }))
+    }
+
+    for revision, (ann, bo, final) in ward.counts {
+      lines.push(:report(name, revision, Report { ..report(ann, bo, 0), final }))
+    }
+  }
+
+  var rng = random.new(seed)
+  rng.shuffle(edit lines)
+  var returns = Returns(Contest { ..mayor(rule), methods: ["mail"], precincts })
+  for line in lines {
+    match line {
+      :report(name, revision, figures) => returns.add_report(name, revision, figures)
+      :expected(name, revision, total) => returns.add_expected(name, revision, total)
+      :mail(estimate) => returns.add_estimate("mail", 1, estimate)
+    }
+  }
+
+  returns
+}
+
+test "any night of expected totals and corrections gets the model's answer, in any order" (
+  rule: DrawnRule,
+  north: Figures,
+  wards: Countdowns,
+  seed: u64,
+) {
+  set_time_limit(120s)
+  (lower, upper) = each((0, 0), (0, 1), (1, 1))
+  mail = Estimate { lower, upper }
+  margins = each(Margins {}, Margins { extra_percent: 10, lead_percent: 5, turnout_percent: 50 })
+  returns = with_countdowns(rule.rule(), north, wards, mail, seed)
+  assessment = assess(returns, margins)
+  expect assess(with_countdowns(rule.rule(), north, wards, mail, ~seed), margins) == assessment
+
+  modeled = wards.map(ward => ward.modeled(upper))
+  (ann, bo) = (wards.sum(ward => ward.votes().0), wards.sum(ward => ward.votes().1))
+  estimate = Outstanding {
+    lower: lower + modeled.sum(ward => ward.lower),
+    upper: upper + modeled.filter(ward => not ward.is_held).sum(ward => ward.upper),
+  }
+
+  // All of North's voters have voted.
+  is_too_many = wards.all(ward => ward.registered is not none)
+    and ann + bo + estimate.lower > wards.sum(ward => Int(ward.registered else 0))
+  if is_too_many or modeled.any(ward => ward.is_held) {
+    expect assessment.status == :held and assessment.allowance is none
+    return
+  }
+
+  var remaining = List<Remainder>()
+  for size in reverse 1..=estimate.upper {
+    for at, ward in modeled {
+      if ward.upper != size { continue }
+      remaining.push(Remainder {
+        precinct: "Ward {at}",
+        lower: ward.lower,
+        upper: size,
+        over: ward.over,
+      })
+    }
+  }
+
+  padded = estimate.upper + at_least(margins.extra_percent, estimate.upper)
+  floor = at_least(margins.turnout_percent, modeled.sum(ward => ward.empty_voters))
+  outstanding = max(padded, floor)
+  allowance = assessment.allowance else panic("the contest isn't held")
+  expect (allowance.estimate, allowance.outstanding) == (estimate, outstanding)
+  expect allowance.remaining == remaining
+  expect (allowance.raised_for is not none) == (floor > padded)
+
+  votes: List<Int> = [north.ann + ann, north.bo + bo, north.cy]
+  ballots = votes.sum() + north.blank
+  margin = at_least(margins.lead_percent, ballots + outstanding)
+  rules = returns.contest.rules()
+  ends = model.endings(model.Tally { votes, ballots }, outstanding, 1)
+  expect assessment.status == model.agreed_status(rules, ends, margin)
+  for at, name in returns.contest.candidates {
+    standing =
+      assessment.candidates.first_where(each => each.name == name) else panic("everyone is listed")
+    expect standing.label == model.agreed_label(rules, ends, at, margin)
   }
 }
