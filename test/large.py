@@ -17,6 +17,11 @@ def report(precinct, revision, ballots, votes):
             "ballots": ballots, "votes": votes}
 
 
+def expected(precinct, revision, lower, upper):
+    return {"type": "expected", "contest": "race", "precinct": precinct, "revision": revision,
+            "lower": lower, "upper": upper}
+
+
 def assess(race, reports, upper):
     estimate = {"type": "estimate", "contest": "race", "method": "mail", "revision": 1,
                 "lower": 0, "upper": upper}
@@ -49,6 +54,29 @@ def test_a_nation_of_the_largest_precincts_is_empty():
                                                  "registered": 199_999 * most}
 
 
+def test_a_nation_of_the_largest_precincts_counts_down():
+    most = 10_000_000_000
+    precincts = [f"p{n}" for n in range(200_000)]
+    lines = [expected(name, most, most - 9, most) for name in reversed(precincts)]
+    lines += [report(name, 1, n % 2, {"a": n % 2, "b": 0}) for n, name in enumerate(precincts)]
+    result = assess(contest(["a", "b"], precincts, registered=most), lines, upper=0)
+    upper = 200_000 * most - 100_000
+    assert result["allowance"]["estimate"] == {"lower": upper - 1_800_000, "upper": upper}
+    assert result["allowance"]["remaining"] == [
+        {"precinct": name, "lower": most - 9 - count, "upper": most - count, "over": False}
+        for count in (0, 1) for name in precincts[count::2]]
+
+
+def test_a_lopsided_race_is_called_with_nothing_retyped():
+    precincts = [f"p{n}" for n in range(100)]
+    race = contest(["a", "b"], precincts, registered=1100)
+    totals = [expected(name, 1, 900, 1100) for name in precincts]
+    reports = [report(name, 1, 1000, {"a": 700, "b": 300}) | {"final": True} for name in precincts]
+    # Each precinct adds 400 to the lead, and takes 1,100 from the outstanding ballots.
+    assert assess(race, totals + reports[:73], upper=0)["status"] == "undecided"
+    assert assess(race, totals + reports[:74], upper=0)["status"] == "won"
+
+
 def test_a_very_long_ballot_is_explained():
     votes = {f"c{n}": n for n in range(2000)}
     race = contest(list(votes), ["p"], seats=100, rule="majority")
@@ -71,5 +99,7 @@ with tempfile.TemporaryDirectory() as folder:
     os.chdir(folder)
     test_every_precinct_of_a_nation_is_corrected()
     test_a_nation_of_the_largest_precincts_is_empty()
+    test_a_nation_of_the_largest_precincts_counts_down()
+    test_a_lopsided_race_is_called_with_nothing_retyped()
     test_a_very_long_ballot_is_explained()
     test_the_largest_counts_are_exact()
