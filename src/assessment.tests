@@ -310,7 +310,7 @@ test "calls allow for the voters of any precincts that have nothing counted" (
 type Three = Int where 0 <= it <= 3
 
 // What a small precinct sends. Each list is in the order of its revisions.
-data Countdown { registered: Few?, totals: Totals, counts: Counts }
+data Countdown { nonvoters: Three?, totals: Totals, counts: Counts }
 
 type Totals = List<(Three, Pair)> where it.size <= 2       // a lower limit, and the room above it
 type Counts = List<(Pair, Pair, Bool)> where it.size <= 2  // Ann's and Bo's votes, and `final`
@@ -330,15 +330,16 @@ fn Countdown.votes(self) -> (Int, Int) {
   (ann, bo)
 }
 
+fn Countdown.registered(self) -> Count? { @votes().0 + @votes().1 + try @nonvoters }
+
 fn Countdown.modeled(self, mail: Int) -> Modeled {
   count = @votes().0 + @votes().1
   final = @counts.last() is some((_, _, true))
-  empty_voters = if count == 0 and not final { @registered else 0 } else { 0 }
-  is_too_many = @registered is some(voters) and count > voters
+  empty_voters = if count == 0 and not final { @registered() else 0 } else { 0 }
   (lower, room) = @totals.last()
-    else return Modeled { is_held: is_too_many or (@counts.is_empty() and mail == 0), empty_voters }
+    else return Modeled { is_held: @counts.is_empty() and mail == 0, empty_voters }
 
-  is_held = is_too_many or (@registered is some(voters) and lower > voters)
+  is_held = @registered() is some(voters) and lower > voters
   if final {
     return Modeled { is_held: is_held or count < lower, empty_voters }
   }
@@ -352,7 +353,7 @@ fn Countdown.modeled(self, mail: Int) -> Modeled {
     }
   }
 
-  registered = @registered else return Modeled { is_held: true, empty_voters }
+  registered = @registered() else return Modeled { is_held: true, empty_voters }
   Modeled { is_held, empty_voters, upper: registered - count, over: true }
 }
 
@@ -371,7 +372,7 @@ fn with_countdowns(
   var lines: List<Line> = [:report("North", 1, north.report()), :mail(mail)]
   for at, ward in wards {
     name = "Ward {at}"
-    precincts[name] = Precinct { registered: ward.registered }
+    precincts[name] = Precinct { registered: ward.registered() }
     for revision, (lower, room) in ward.totals {
       lines.push(:expected(name, revision, Estimate { lower, upper: lower + room }))
     }
@@ -413,12 +414,12 @@ test "any night of expected totals and corrections gets the model's answer, in a
   (ann, bo) = (wards.sum(ward => ward.votes().0), wards.sum(ward => ward.votes().1))
   estimate = Outstanding {
     lower: lower + modeled.sum(ward => ward.lower),
-    upper: upper + modeled.filter(ward => not ward.is_held).sum(ward => ward.upper),
+    upper: upper + modeled.sum(ward => ward.upper),
   }
 
   // All of North's voters have voted.
-  is_too_many = wards.all(ward => ward.registered is not none)
-    and ann + bo + estimate.lower > wards.sum(ward => Int(ward.registered else 0))
+  is_too_many = wards.all(ward => ward.registered() is not none)
+    and ann + bo + estimate.lower > wards.sum(ward => Int(ward.registered() else 0))
   if is_too_many or modeled.any(ward => ward.is_held) {
     expect assessment.status == :held and assessment.allowance is none
     return
