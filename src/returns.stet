@@ -296,6 +296,9 @@ fn Returns.remainders(self) -> List<Remainder>? {
         == @contest.precincts.keys().sum(name => @upper_remainder(name))
   }
 
+  // This spares a contest that has no expected totals a pass over its precincts.
+  if @expected_totals.is_empty() { return [] }
+
   var found = List<Remainder>()
   for name, precinct in @contest.precincts {
     if @expected(name) is :missing { continue }
