@@ -79,6 +79,8 @@ pub fn assess(received: Returns, margins: Margins) -> Assessment {
       and margin == safety_margin(received, margins)
   }
 
+  claim if result.allowance is some(allowance) { received.lists_remaining(allowance.remaining) }
+
   // The empty precincts are named just when they raise the ballots that are allowed for.
   spec is_raised = turnout_floor(received, margins) > padded_estimate(received, margins)
   claim if result.allowance is some(allowance) {

@@ -88,6 +88,46 @@ spec fn missing_voters(received: Returns) -> Int {
   })
 }
 
+// No call is made that could be overturned by the unfinished precincts reaching their expected
+// upper limits, together with the methods' upper estimates. The returns may have had any
+// corrections.
+pub proof fn no_label_is_overturned_by_expected_ballots(
+  received: Returns,
+  margins: Margins,
+  ending: Ending,
+  rank: Size,
+  place: Int,
+  error: Int,
+) {
+  spec said = assess(received, margins)
+  spec margin = safety_margin(received, margins)
+  spec added = ending.ballots - received.exact_ballots()
+
+  require assess(received, margins) returns _
+  require can_add(received, said, ending, added), could_place(ending, rank, margin, place)
+  require -margin <= error <= margin
+  require added <= ballots_to_come(received)
+
+  spec label = said.candidates[rank].label
+  claim label == :undecided
+    or label == outcome(received.contest.rules(), ending, rank, place, error)
+
+  no_label_is_overturned(received, margins, ending, rank, place, error)
+}
+
+spec fn ballots_to_come(received: Returns) -> Int {
+  by_method = received.contest.methods.sum(
+    method => if received.estimate(method) is :current(_, each) { each.upper } else { 0 }
+  )
+  by_method + received.contest.precincts.keys().sum(name => short_of_expected(received, name))
+}
+
+spec fn short_of_expected(received: Returns, precinct: Str) -> Int {
+  :current(_, total) = received.expected(precinct) else return 0
+  :current(_, report) = received.report(precinct) else return total.upper
+  if report.final { 0 } else { max(total.upper - report.ballots, 0) }
+}
+
 // A candidate finishes within the places and the votes that are shown for them.
 pub proof fn no_finish_is_overturned(
   received: Returns,

@@ -272,6 +272,12 @@ spec fn Returns.is_remainder_known(self, name: Str, precinct: Precinct) -> Bool 
       and (precinct.registered is not none or not @is_over(name)))
 }
 
+spec fn Returns.is_exact(self, shown: Remainder) -> Bool {
+  shown.lower == @lower_remainder(shown.precinct)
+    and shown.upper == @upper_remainder(shown.precinct)
+    and shown.over == @is_over(shown.precinct)
+}
+
 // Returns none for a precinct that's over, and has no figure for its registered voters.
 fn remainder(precinct: Str, total: Estimate, count: Count, registered: Count?) -> Remainder? {
   if count <= total.upper {
@@ -296,6 +302,12 @@ fn Returns.remainders(self) -> List<Remainder>? {
         == @contest.precincts.keys().sum(name => @upper_remainder(name))
   }
 
+  claim if result is some(found) {
+    found.filter(each => each.upper > 0).map(each => each.precinct)
+        == @contest.precincts.keys().filter(name => @upper_remainder(name) > 0)
+      and found.all(each => @is_exact(each))
+  }
+
   // This spares a contest that has no expected totals a pass over its precincts.
   if @expected_totals.is_empty() { return [] }
 
@@ -311,11 +323,24 @@ fn Returns.remainders(self) -> List<Remainder>? {
   found
 }
 
+// Whether `listed` has each precinct with an upper remainder once, with its own figures and with
+// the largest first.
+pub spec fn Returns.lists_remaining(self, listed: [Remainder]) -> Bool {
+  unfinished = @contest.precincts.keys().filter(name => @upper_remainder(name) > 0)
+  is_permutation(listed.map(each => each.precinct), unfinished)
+    and listed.all(each => @is_exact(each))
+    and every at in 1..listed.size { listed[at - 1].upper >= listed[at].upper }
+}
+
 // The precincts that may have more ballots to count, from the most to the fewest. Ties keep the
 // order of the setup.
 internal fn Returns.remaining(self) -> List<Remainder>? {
+  claim if result is some(listed) { @lists_remaining(listed) }
+
   var found = try @remainders()
   found.retain(each => each.upper > 0)
+  prove found.map(each => each.precinct)
+    == @contest.precincts.keys().filter(name => @upper_remainder(name) > 0)
   found.sort_by(each => -each.upper)
   found
 }
