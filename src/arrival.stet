@@ -1,12 +1,22 @@
-// Proves that the order in which reports arrive makes no difference to the floor.
+// Proves that the order of the feed's lines makes no difference to the figures behind a call.
 import ./contest { Count }
-import ./returns { Report, Returns }
+import ./returns { Estimate, Report, Returns }
 
-pub data Arrival { precinct: Text, revision: Count, report: Report }
+// The name is a precinct's, or for an estimate a method's.
+pub data Arrival { name: Text, revision: Count, figures: Figures }
 
-// Swapping two reports that come one after the other leaves the same precincts empty, whatever came
-// before them and whatever comes later. Any order can be reached by such swaps.
-pub fn a_swap_keeps_the_floor(before: Returns, a: Arrival, b: Arrival, later: [Arrival]) -> Bool {
+pub type Figures = report(Report) | estimate(Estimate) | expected(Estimate)
+
+// Swapping two lines that come one after the other leaves the same count, outstanding ballots and
+// empty precincts, whatever came before them and whatever comes later. Any order can be reached by
+// such swaps.
+pub fn a_swap_keeps_the_figures(
+  before: Returns,
+  a: Arrival,
+  b: Arrival,
+  later: [Arrival],
+  candidate: Str,
+) -> Bool {
   claim result
 
   var one = copy before, other = copy before
@@ -15,35 +25,67 @@ pub fn a_swap_keeps_the_floor(before: Returns, a: Arrival, b: Arrival, later: [A
   receive(edit other, b)
   receive(edit other, a)
   prove every name: Text { one.report(name) == other.report(name) } by {
-    returns.reports_come_in_any_order(
-      before.report(name),
-      (a.revision, a.report),
-      (b.revision, b.report),
-    )
+    if a.figures is :report(first) and b.figures is :report(second) {
+      returns.reports_come_in_any_order(
+        before.report(name),
+        (a.revision, first),
+        (b.revision, second),
+      )
+    }
   }
 
   for arrival in later {
     invariant identical(one.contest, other.contest)
     invariant every name: Text { one.report(name) == other.report(name) }
+    invariant every name: Text { one.estimate(name) == other.estimate(name) }
+    invariant every name: Text { one.expected(name) == other.expected(name) }
 
     receive(edit one, arrival)
     receive(edit other, arrival)
   }
 
-  one.empty_precincts() == other.empty_precincts()
+  one.votes(candidate) == other.votes(candidate)
+    and one.ballots() == other.ballots()
+    and one.outstanding() == other.outstanding()
+    and one.empty_precincts() == other.empty_precincts()
 }
 
-// A report from an unknown precinct is refused, and the rest carry on.
+// A line with an unknown name is refused, and the rest carry on.
 fn receive(edit received: Returns, arrival: Arrival) {
+  spec is_precinct = (old received).contest.precincts.has(arrival.name)
   claim identical(received.contest, old received.contest)
   claim every name: Text {
     was = (old received).report(name)
-    is_named = name == arrival.precinct and received.contest.precincts.has(name)
-    identical(
-      received.report(name),
-      if is_named { was.after(arrival.revision, arrival.report) } else { was },
-    )
+    if name == arrival.name and is_precinct and arrival.figures is :report(report) {
+      identical(received.report(name), was.after(arrival.revision, report))
+    } else {
+      identical(received.report(name), was)
+    }
   }
 
-  received.add_report(arrival.precinct, arrival.revision, arrival.report) catch _ {}
+  claim every name: Text {
+    was = (old received).expected(name)
+    if name == arrival.name and is_precinct and arrival.figures is :expected(total) {
+      received.expected(name) == was.after(arrival.revision, total)
+    } else {
+      received.expected(name) == was
+    }
+  }
+
+  claim every name: Text {
+    was = (old received).estimate(name)
+    is_named = name == arrival.name and received.contest.methods.has(name)
+    if is_named and arrival.figures is :estimate(estimate) {
+      received.estimate(name) == was.after(arrival.revision, estimate)
+    } else {
+      received.estimate(name) == was
+    }
+  }
+
+  Arrival { name, revision, figures } = arrival
+  match figures {
+    :report(report) => received.add_report(name, revision, report) catch _ {}
+    :estimate(estimate) => received.add_estimate(name, revision, estimate) catch _ {}
+    :expected(total) => received.add_expected(name, revision, total) catch _ {}
+  }
 }
