@@ -51,14 +51,15 @@ decimal places, and the ballots or votes that they come to are rounded up.
 
 | Margin | Meaning |
 |-|-|
-| `extra_ballots`, `extra_percent` | Both are added to the sum of the upper estimates |
+| `extra_ballots`, `extra_percent` | Both are added to the sum of the upper estimates and the upper remainders |
 | `lead_votes`, `lead_percent` | The larger is the margin. Even at worst, the gap to a rival has to exceed it, and a total that's off by that much has to stay on its side of the threshold. The percentage is of the most ballots that the contest could end with |
 | `turnout_percent` | The highest turnout to allow for in empty precincts |
 
 A precinct is *empty* while it has `registered` above 0, and either no report or a current report of 0
-ballots. The *floor* is `turnout_percent` of the sum of the empty precincts' registered voters. Calls
-allow for the floor, or for the upper estimates with both extras, whichever is larger. The estimates
-are still shown as the desk gave them. When the floor is strictly larger, the text says why:
+ballots that isn't final. The *floor* is `turnout_percent` of the sum of the empty precincts'
+registered voters. Calls allow for the floor, or for the upper estimates and remainders with both
+extras, whichever is larger. What's shown as outstanding has neither the floor nor the extras. When the
+floor is strictly larger, the text says why:
 
       0 to 1 outstanding. Calls allow for 90,000, and a margin of 0 votes.
       That's raised for 1 precinct with 90,000 registered and no ballots counted.
@@ -67,7 +68,8 @@ The `allowance`, in JSON and in the library, then has `raised_for`, with the nam
 in the setup's order, and the sum of their `registered` voters.
 
 ### The feed
-Each line is a precinct's whole count so far, or an estimate of the ballots that no report includes:
+Each line is a precinct's whole count so far, an estimate of one method's outstanding ballots, or a
+precinct's [expected total](#expected-totals):
 
     {"type": "report", "contest": "Sheriff", "precinct": "South", "revision": 2, "ballots": 4000, "votes": {"Hale": 2600, "Ito": 1400}}
     {"type": "estimate", "contest": "Sheriff", "method": "mail", "revision": 2, "lower": 0, "upper": 40}
@@ -76,19 +78,68 @@ The highest `revision` counts, wherever it comes in the feed. Add these two line
 and Hale is elected. A contest is held, with every candidate undecided, while:
 
 - a method has no estimate, or its lower limit is above its upper one
-- two different reports, or estimates, share the highest revision
+- two different reports, estimates or expected totals share the highest revision
 - a report leaves out a candidate, names an unknown one, has more votes than its ballots can hold, or
   has more ballots than registered voters
-- a precinct hasn't reported, though every upper estimate is zero
-- the count and the lower estimates exceed the contest's registered voters, if all of those are known.
+- an expected total's lower limit is above its upper one, or above the precinct's registered voters,
+  even if the report is final
+- a precinct is over its expected total, and has no figure for registered voters
+- a report is final with fewer ballots than the lower limit of its expected total
+- a precinct hasn't reported and has no expected total, though every method's upper estimate is zero
+- the count, the lower estimates and the lower remainders exceed the contest's registered voters, if
+  all of those are known.
+
+### Expected totals
+A precinct's *expected total* is all the ballots that its report will end with, counted yet or not.
+Give it once, and the reports count it down. Its revisions are separate from theirs. A report has
+`"final": true` when the precinct has finished counting, and a higher revision can reopen it.
+
+| The precinct's count, which is 0 with no report | Its *remainder* |
+|-|-|
+| is final | Nothing, even above the upper limit |
+| is at or below the upper limit | Each limit less the count, and never below 0. Registration doesn't cut it |
+| is above it, so the precinct is *over* | From 0 to its registered voters less the count |
+
+The remainders are added to the methods' estimates, and that sum is shown as outstanding. Every method
+still needs an estimate, and nothing cuts it. So **it need only cover the ballots that no expected total
+includes,** such as late mail, and it can be zero.
+
+[demo/night.jsonl](demo/night.jsonl) is a night that's run this way. The desk sends the first three
+lines before the polls close, and retypes nothing:
+
+    {"type": "estimate", "contest": "Mayor", "method": "mail", "revision": 1, "lower": 20, "upper": 50}
+    {"type": "expected", "contest": "Mayor", "precinct": "West", "revision": 1, "lower": 900, "upper": 1100}
+    {"type": "expected", "contest": "Mayor", "precinct": "East", "revision": 1, "lower": 1800, "upper": 2100}
+    {"type": "report", "contest": "Mayor", "precinct": "East", "revision": 1, "ballots": 1200, "votes": {"A": 700, "B": 500}}
+    {"type": "report", "contest": "Mayor", "precinct": "West", "revision": 1, "ballots": 1000, "votes": {"A": 600, "B": 400}, "final": true}
+    {"type": "report", "contest": "Mayor", "precinct": "East", "revision": 2, "ballots": 1900, "votes": {"A": 1050, "B": 850}}
+    {"type": "report", "contest": "Mayor", "precinct": "East", "revision": 3, "ballots": 2000, "votes": {"A": 1100, "B": 900}, "final": true}
+
+| After line | Outstanding | Calls allow for | A leads by | Mayor |
+|-|-|-|-|-|
+| 3 | 2,720 to 3,250 | 4,500, the floor | 0 | not ready to call |
+| 4 | 1,520 to 2,050 | 2,050 | 200 | not ready to call |
+| 5 | 620 to 950 | 950 | 400 | not ready to call |
+| 6 | 20 to 250 | 250 | 400 | won |
+| 7 | 20 to 50 | 50 | 400 | won |
+
+`head -n 4 demo/night.jsonl | tmp/callrace demo/night.json` says where the ballots are:
+
+      1,520 to 2,050 outstanding. Calls allow for 2,050, and a margin of 0 votes.
+      Still to count in 2 precincts: West (900 to 1,100), East (600 to 900).
+
+That's the precincts whose upper remainder is above 0, largest first, with ties in the setup's order.
+The text names three at most. The `allowance` has them all as `remaining`, each with its `precinct`,
+`lower`, `upper` and `over`. If there are none, JSON leaves it out, and the library's list is empty.
 
 ## The library
 In your own project, run `stet add DIR newsroom/callrace`, where DIR is this folder, and write
 `import newsroom/callrace`. [callrace.stet](callrace.stet) lists what it offers.
 
 For one contest, fill a `Returns` and pass it to `assess`, as [demo/library.stet](demo/library.stet)
-does. For an election, a `Desk` takes the setup and the feed's updates, which `read_setup` and
-`read_update` get from JSON. Holds and obstacles come back as data, and print as sentences.
+does. `add_expected` gives it a precinct's expected total, and a `Report` may be `final`. For an
+election, a `Desk` takes the setup and the feed's updates, which `read_setup` and `read_update` get
+from JSON. Holds and obstacles come back as data, and print as sentences.
 
 ## What's proved
 The proofs run from the setup and the updates, once they've been read, to the assessments that are
@@ -100,6 +151,8 @@ any winner of a tie, and with each gap within the margin going either way.
   So a possible tie at the deciding place is undecided, and there are never more winners than seats.
 - Whatever the estimates say, no label can be overturned by the voters of the empty precincts, at the
   newsroom's turnout.
+- No label can be overturned by the unfinished precincts reaching their expected upper limits, together
+  with the methods' upper estimates. That's so after any correction.
 - Unless the contest is held, a candidate who isn't named a winner misses the seat in some ending.
 - No ending overturns a status. If it's `won`, today's leaders take the seats and nobody advances. If
   it's `field_set`, someone advances and every label stands. If it's `runoff_certain`, a seat is left
@@ -110,18 +163,21 @@ any winner of a tie, and with each gap within the margin going either way.
 src/arrival.stet)
 - Every candidate is listed once. Their votes, and the count of ballots, are the exact sums of the
   current reports of the contest's precincts.
-- The ballots allowed for are the larger of the floor and the upper estimates with both extras. They
+- The outstanding ballots are the exact sum of the estimates and the remainders, each as its table says.
+- The ballots allowed for are the larger of the floor and that sum's upper limit with both extras. They
   and the margin are just what the table of margins says, no more and no less.
+- Unless the contest is held, `remaining` has each precinct whose upper remainder is above 0 once, with
+  its own figures, and the largest first.
 - Unless the contest is held, `raised_for` is there if and only if the floor is strictly larger. It has
   just the empty precincts, in the setup's order, and the exact sum of their registered voters.
-- Swapping two consecutive reports, whatever reports come before and after, leaves the same precincts
-  empty. So their order makes no difference to the floor.
+- Swapping two consecutive lines for a contest, whatever comes before and after, leaves the same votes,
+  ballots, outstanding ballots and empty precincts. So their order makes no difference to those.
 - A contest is held, with everyone undecided, if and only if something in the list of holds is so.
 - An update changes only the precinct or method that it names, in the contest that it names. It's
   refused, and changes nothing, just when the setup has no such name.
-- A higher revision replaces a report or an estimate, a lower one changes nothing, and a different one
-  of the same revision is disputed. Two for the same precinct or method leave the same figures in
-  either order, and a repeat changes nothing.
+- A higher revision replaces a report, an estimate or an expected total, a lower one changes nothing,
+  and a different one of the same revision is disputed. Two for the same precinct or method leave the
+  same figures in either order, and a repeat changes nothing.
 
 **The explanations** (src/obstacles.stet)
 - Unless the contest is held, every undecided candidate has a reason, and nobody else does.
@@ -146,21 +202,29 @@ counts, and so is the command's JSON for generated feeds.
   - `field_set`, while it waits for one of those labels.
 - Which reasons are given, and whether the doubt is a reversal, a tie or the margin.
 - Which holds are listed, and the figures in them.
-- That the order of a whole feed makes no difference to the totals and the calls.
-- The count of precincts reporting, and that candidates with equal votes keep the setup's order.
+- That the order of a whole feed makes no difference to the rest of the answer. NOTES.md has one
+  exception, in the order of a faulty report's holds.
+- That a feed with no expected total and no final report gets the answer that it always did.
+- The count of precincts reporting, and that candidates with equal votes, and precincts with equal
+  upper remainders, keep the setup's order.
 - Reading, wording and writing, the margins' defaults and the exit codes. The ranges of numbers are
   checked as they're read. test/large.py runs 200,000 precincts with a correction for each, as many
-  with all but one empty, and a ballot of 2,000 candidates. test/as_a_dependency.py adds the library to
-  another project, and calls it there.
+  with all but one empty, as many with expected totals, and a ballot of 2,000 candidates.
+  test/as_a_dependency.py adds the library to another project, and calls it there.
 
 ## Limits
-- **Beyond the floor, every call rests on the upper estimates,** and nothing checks that they're high
-  enough. The floor doesn't cover a precinct without `registered`, or one that has counted only some
-  of its ballots. Nor does it cover a correction that withdraws only some, so raise the estimates
-  before you send one. The extra ballots only allow for a small error.
-- The floor isn't added to the estimates, so they should still include the empty precincts' ballots.
-- A precinct where nobody voted stays empty, unless the setup gives it 0 registered voters, or no
-  figure.
+- **Beyond the floor, every call rests on the upper estimates and the expected upper limits.** Nothing
+  checks that an estimate is high enough, and a low expected total shows only once the count passes it.
+  So a call that's made at or near that limit can be taken back. The extra ballots only allow for a
+  small error.
+- The floor doesn't cover a precinct without `registered`, or one that has counted only some of its
+  ballots. Nor does it cover a correction that withdraws only some. If that precinct has no expected
+  total, raise the estimates before you send one.
+- The floor isn't added to the estimates or the remainders, so the estimates should still include the
+  ballots of any empty precinct that has no expected total.
+- `final` is taken on trust. Only an expected total's lower limit can show that it came too soon.
+- A precinct where nobody voted stays empty, unless its report is final, or the setup gives it 0
+  registered voters, or no figure.
 - The default turnout of 100% delays calls. A newsroom that knows its turnout can lower it.
 - A threshold has two decimal places, so two thirds can't be stated exactly. 66.66 elects 19,999 of
   30,000, and 66.67 sends 2,000 of 3,000 to a runoff.

@@ -667,3 +667,21 @@ test "no precinct is listed if nothing remains, or the contest is held" with sce
     expect not run_command("--json setup feed").stdout.contains("remaining")
   })
 }
+
+const night_setup: Str = embed "../../demo/night.json"
+const night_feed: Str = embed "../../demo/night.jsonl"
+
+test "the README's night is called with no estimate retyped" with scenarios {
+  (lines, headline, outstanding) = each(
+    (3, "not ready to call", "2,720 to 3,250 outstanding. Calls allow for 4,500"),
+    (4, "not ready to call", "1,520 to 2,050 outstanding. Calls allow for 2,050"),
+    (5, "not ready to call", "620 to 950 outstanding. Calls allow for 950"),
+    (6, "won", "20 to 250 outstanding. Calls allow for 250"),
+    (7, "won", "20 to 50 outstanding. Calls allow for 50"),
+  )
+  so_far = night_feed.lines()[..lines].join("\n")
+  scenarios.run(main, autostart: false, files: [("setup", night_setup), ("feed", so_far)], () => {
+    expect run_command("setup feed").stdout.lines()[0] == "Mayor: {headline}"
+    expect outstanding_line() == outstanding
+  })
+}
