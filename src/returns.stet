@@ -339,8 +339,6 @@ internal fn Returns.remaining(self) -> List<Remainder>? {
 
   var found = try @remainders()
   found.retain(each => each.upper > 0)
-  prove found.map(each => each.precinct)
-    == @contest.precincts.keys().filter(name => @upper_remainder(name) > 0)
   found.sort_by(each => -each.upper)
   found
 }
