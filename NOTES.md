@@ -1,11 +1,15 @@
 # Notes
 
-## Open question
-- Rules 8 and 12 clash on one kind of feed. A report is sent twice, with the same revision and figures
-  but its candidates in another order, and two of them are unknown or have more votes than ballots.
-  Those holds have always been listed in the order of the copy that came first, and they still are.
-  The holds themselves, and the rest of the answer, are the same either way. Should they be sorted?
-  That would change the text for some feeds that have no expected total.
+## Open questions
+- Should a finished line that comes before its report count? The ticket says that a line for anything
+  but the current report changes nothing, and rule 8 says that the order of lines makes no difference.
+  Rule 8 is kept, so the line waits, and takes effect if that revision becomes current. The cost is that
+  a line with too high a revision, sent by mistake, finishes the county's report of that revision when
+  it comes.
+- A report is marked finished, and then the county sends it again as final, under the same revision.
+  Should that hold the contest? Rule 13 suggests not. But the two reports differ as they were sent, a
+  finished line doesn't settle a dispute, and by rule 8 it can't matter which came first. So it's held
+  until a higher revision, as it would be without the line.
 
 ## Rules that must always hold
 1. Nobody is named a winner if the outstanding ballots could still overturn it. The same goes for
@@ -23,18 +27,27 @@
 10. Every undecided candidate comes with a reason.
 11. Nobody is called if it could be overturned by the unfinished precincts reaching their expected
     upper limits, together with the methods' upper estimates. That's so after any correction.
-12. A feed with no expected total and no final report is answered from its estimates and the floor
-    alone, just as it was before there were such things.
+12. A feed with no expected total, final report or finished line is answered from its estimates and the
+    floor alone, just as it was before there were such things, but for the sorting of holds below.
+13. A precinct that's marked finished gets the same answer as if that report had been sent as final.
+14. A feed with no finished line gets the answer that it did before there was such a line, but for the
+    sorting of holds below.
 
 ## Other rules
 - A correction replaces the earlier report outright, and doesn't hold the contest. If it leaves the
   precinct with no ballots and isn't final, the floor covers it, as it does one that hasn't reported.
+- A finished line makes the precinct's report of that revision final while it's the current one, and
+  leaves its figures and its revision. It does nothing to any other report, and settles no dispute.
+- Reports are compared as they were sent, so a repeat of one that's marked finished isn't a dispute.
+- A finished line can't be withdrawn. Only a report with a higher revision reopens the precinct.
 - A method's estimate stands until the desk replaces it. Reports, expected totals and registration
   never cut it, so a stale one delays a call.
 - An expected total can be revised, but not withdrawn.
 - A precinct whose expected total is disputed still has one, so it isn't also held for not reporting.
 - Every hold that applies to an expected total is listed. The check against the contest's registered
   voters waits while an estimate, or an unfinished precinct's expected total, is disputed.
+- A report's holds for an unknown candidate, and for a candidate with more votes than ballots, are
+  sorted by the candidate's name, compared by code point. For one name, the unknown one is first.
 - A call may be taken back. Labels come from the returns as they now stand, so a correction or a higher
   estimate can turn a winner back to undecided.
 - The late calls that README.md lists under a majority rule are accepted.
