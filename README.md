@@ -201,9 +201,8 @@ counts, and so is the command's JSON for generated feeds.
     seat
   - `field_set`, while it waits for one of those labels.
 - Which reasons are given, and whether the doubt is a reversal, a tie or the margin.
-- Which holds are listed, and the figures in them.
-- That the order of a whole feed makes no difference to the rest of the answer. NOTES.md has one
-  exception, in the order of a faulty report's holds.
+- Which holds are listed, their order, and the figures in them.
+- That the order of a whole feed makes no difference to the rest of the answer.
 - That a feed with no expected total and no final report gets the answer that it always did.
 - The count of precincts reporting, and that candidates with equal votes, and precincts with equal
   upper remainders, keep the setup's order.

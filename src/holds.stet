@@ -150,18 +150,22 @@ fn report_faults(contest: Contest, precinct: Precinct, report: Report) -> List<R
   }
 
   listed = Set.of(contest.candidates)
+  var named = List<(Str, ReportFault)>()
   for candidate, votes in report.votes {
-    invariant faults.is_empty()
-      == (contest.candidates.all(name => report.votes.has(name))
-        and every name, count in report.votes {
-          _rest.has(name) or (listed.has(name) and count <= report.ballots)
-        })
+    invariant named.is_empty() == every name, count in report.votes {
+      _rest.has(name) or (listed.has(name) and count <= report.ballots)
+    }
 
-    if not listed.has(candidate) { faults.push(:unknown_candidate(candidate)) }
+    if not listed.has(candidate) { named.push((candidate, :unknown_candidate(candidate))) }
     if votes > report.ballots {
-      faults.push(:candidate_above_ballots(candidate, votes, report.ballots))
+      named.push((candidate, :candidate_above_ballots(candidate, votes, report.ballots)))
     }
   }
+
+  // Two copies of a report may list their candidates in different orders, and either may come
+  // first. The sort is stable, so for one name the unknown candidate stays ahead.
+  named.sort_by(((name, _)) => name)
+  faults.append(named.map(((_, fault)) => fault))
 
   all_votes = report.votes.values().sum()
   if all_votes > i128(report.ballots) * contest.rules().votes_per_ballot {

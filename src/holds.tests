@@ -31,6 +31,34 @@ test "a report has to name the contest's candidates, and no others" {
     == ["Precinct North leaves out Bo.", "Precinct North reports Bob, who isn't a candidate."]
 }
 
+// U+FF3A is before U+1F600 by code point, and after it in UTF-16.
+test "holds on a report's candidates go by code point, and the others keep their places" {
+  var votes: List<(Text, Count)> = [
+    ("😀", 0),
+    ("ann", 0),
+    ("Ｚ", 0),
+    ("Émile", 0),
+    ("Bo", 1002),
+    ("Bob", 1003),
+    ("Al", 0),
+  ]
+  if each(true, false) { votes.reverse() }
+  expect north(Report { ballots: 1001, votes: Map.of_pairs(votes) }) == [
+    "Precinct North leaves out Ann.",
+    "Precinct North leaves out Cy.",
+    "Precinct North reports Al, who isn't a candidate.",
+    "Precinct North gives Bo 1,002 votes on 1,001 ballots.",
+    "Precinct North reports Bob, who isn't a candidate.",
+    "Precinct North gives Bob 1,003 votes on 1,001 ballots.",
+    "Precinct North reports ann, who isn't a candidate.",
+    "Precinct North reports Émile, who isn't a candidate.",
+    "Precinct North reports Ｚ, who isn't a candidate.",
+    "Precinct North reports 😀, who isn't a candidate.",
+    "Precinct North has 2,005 votes, more than 1,001 ballots can hold.",
+    "Precinct North has 1,001 ballots and 1,000 registered voters.",
+  ]
+}
+
 test "a correction lifts a hold" {
   var returns = counted(mayor(), report(1, 2, 3), 0)
   returns.add_report("North", 1, report(3, 2, 1))

@@ -605,6 +605,22 @@ test "each hold that involves an expected total has its own words" with scenario
   })
 }
 
+test "a faulty report's holds are sorted by name, whichever copy comes first" with scenarios {
+  start = `{"type": "report", "contest": "Mayor", "precinct": "East", "revision": 1, "ballots": 10,`
+  report = start + ` "votes": {"Z": 1, "B": 11, "Y": 1, "A": 1}}`
+  reordered = start + ` "votes": {"Y": 1, "A": 1, "Z": 1, "B": 11}}`
+  race = countdown(each<List<Text>>([report], [report, reordered]))
+  with_race(race, () => {
+    expect run_command("setup feed").stdout.lines()[5..] == [
+      "  ! Precinct East gives B 11 votes on 10 ballots.",
+      "  ! Precinct East reports Y, who isn't a candidate.",
+      "  ! Precinct East reports Z, who isn't a candidate.",
+      "  ! Precinct East has 14 votes, more than 10 ballots can hold.",
+    ]
+    expect_the_same_backward(race)
+  })
+}
+
 test "the text and the JSON say where the ballots are" with scenarios {
   with_race(countdown([]), () => {
     expect run_command("setup feed").stdout.lines() == [
