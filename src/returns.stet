@@ -1,5 +1,5 @@
-// What has come in for one contest: each precinct's latest report and expected total, and the
-// latest estimates.
+// What has come in for one contest: each precinct's latest report and expected total, the reports
+// that are marked finished, and the latest estimates.
 import ./contest { Contest, Count, Precinct, Total }
 import ./latest { Latest }
 
@@ -28,7 +28,8 @@ Unknown is Shown {
 
 pub type Returns {
   pub readonly contest: Contest,
-  reports: Map<Text, Latest<Report>> = Map(),
+  reports: Map<Text, Latest<Report>> = Map(),  // as they were sent, so that a repeat still matches
+  finished: Set<(Text, Count)> = Set(),        // each a precinct, and a revision of its report
   estimates: Map<Text, Latest<Estimate>> = Map(),
   expected_totals: Map<Text, Latest<Estimate>> = Map(),
 }
@@ -48,11 +49,40 @@ pub fn Returns.new(take contest: Contest) -> Returns {
       and result.expected(name) is :missing
   }
 
+  claim every name: Text, revision: Count { not result.is_marked(name, revision) }
+
   Returns { contest }
 }
 
+// The precinct's latest report, which is final if it was sent so or is marked finished.
 pub fn Returns.report(self, precinct: Str) -> Latest<Report> {
+  spec sent = @sent_report(precinct)
+  claim if sent is :current(revision, report) and @is_marked(precinct, revision) {
+    identical(result, :current(revision, Report { ..report, final: true }))
+  } else {
+    identical(result, sent)
+  }
+
+  var latest = @sent_report(precinct)
+  if edit latest is :current(revision, report) and @is_marked(precinct, revision) {
+    report.final = true
+  }
+
+  latest
+}
+
+internal fn Returns.sent_report(self, precinct: Str) -> Latest<Report> {
   @reports.get(precinct) else :missing
+}
+
+internal fn Returns.is_marked(self, precinct: Str, revision: Count) -> Bool {
+  @finished.has((precinct, revision))
+}
+
+pub spec fn Returns.has_marks_of(self, other: Returns) -> Bool {
+  every name: Text, revision: Count {
+    @is_marked(name, revision) == other.is_marked(name, revision)
+  }
 }
 
 pub fn Returns.estimate(self, method: Str) -> Latest<Estimate> {
@@ -70,14 +100,14 @@ pub fn Returns.add_report(edit self, precinct: Str, revision: Count, take report
   claim fails == not (old @contest).precincts.has(precinct)
   claim if fails { identical(self, old self) }
   claim if succeeds {
-    identical(@report(precinct), (old self).report(precinct).after(revision, old report))
+    identical(@sent_report(precinct), (old self).sent_report(precinct).after(revision, old report))
   }
 
   claim every other: Text {
-    other == precinct or identical(@report(other), (old self).report(other))
+    other == precinct or identical(@sent_report(other), (old self).sent_report(other))
   }
 
-  claim identical(@contest, old @contest)
+  claim identical(@contest, old @contest) and @has_marks_of(old self)
   claim every method: Text { @estimate(method) == (old self).estimate(method) }
   claim every name: Text { @expected(name) == (old self).expected(name) }
 
@@ -88,7 +118,38 @@ pub fn Returns.add_report(edit self, precinct: Str, revision: Count, take report
   }
 
   if not @contest.precincts.has(precinct) { fail Unknown.precinct(precinct) }
-  @reports[precinct] = @report(precinct).after(revision, report)
+  @reports[precinct] = @sent_report(precinct).after(revision, report)
+}
+
+// Makes the precinct's report of this revision final, for as long as it's the current one. The mark
+// is kept even if that report hasn't come yet, since the order of arrival mustn't decide a call.
+pub fn Returns.mark_finished(edit self, precinct: Str, revision: Count) fails Unknown {
+  claim fails == not (old @contest).precincts.has(precinct)
+  claim if fails { identical(self, old self) }
+  claim if succeeds {
+    every name: Text, number: Count {
+      @is_marked(name, number)
+        == ((old self).is_marked(name, number) or (name == precinct and number == revision))
+    }
+  }
+
+  // The report that it names becomes final if it's current, and no other report changes.
+  claim every name: Text {
+    was = (old self).report(name)
+    if name == precinct and succeeds and was is :current(number, report) and number == revision {
+      identical(@report(name), :current(revision, Report { ..report, final: true }))
+    } else {
+      identical(@report(name), was)
+    }
+  }
+
+  claim identical(@contest, old @contest)
+  claim every name: Text { identical(@sent_report(name), (old self).sent_report(name)) }
+  claim every method: Text { @estimate(method) == (old self).estimate(method) }
+  claim every name: Text { @expected(name) == (old self).expected(name) }
+
+  if not @contest.precincts.has(precinct) { fail Unknown.precinct(precinct) }
+  @finished.add((precinct, revision))
 }
 
 pub fn Returns.add_estimate(edit self, method: Str, revision: Count, estimate: Estimate)
@@ -103,8 +164,8 @@ pub fn Returns.add_estimate(edit self, method: Str, revision: Count, estimate: E
     other == method or @estimate(other) == (old self).estimate(other)
   }
 
-  claim identical(@contest, old @contest)
-  claim every precinct: Text { identical(@report(precinct), (old self).report(precinct)) }
+  claim identical(@contest, old @contest) and @has_marks_of(old self)
+  claim every name: Text { identical(@sent_report(name), (old self).sent_report(name)) }
   claim every precinct: Text { @expected(precinct) == (old self).expected(precinct) }
 
   if not @contest.methods.has(method) { fail Unknown.method(method) }
@@ -124,8 +185,8 @@ pub fn Returns.add_expected(edit self, precinct: Str, revision: Count, total: Es
     other == precinct or @expected(other) == (old self).expected(other)
   }
 
-  claim identical(@contest, old @contest)
-  claim every name: Text { identical(@report(name), (old self).report(name)) }
+  claim identical(@contest, old @contest) and @has_marks_of(old self)
+  claim every name: Text { identical(@sent_report(name), (old self).sent_report(name)) }
   claim every method: Text { @estimate(method) == (old self).estimate(method) }
 
   if not @contest.precincts.has(precinct) { fail Unknown.precinct(precinct) }
@@ -231,8 +292,8 @@ internal fn Returns.empty_precincts(self) -> EmptyPrecincts {
 
     voters = precinct.registered else 0
     if voters == 0 { continue }
-    if not (@reports.get(name) is some(:current(_, report))
-        and (report.ballots > 0 or report.final)) {
+    if not (@reports.get(name) is some(:current(revision, report))
+        and (report.ballots > 0 or report.final or @is_marked(name, revision))) {
       precincts.push(name)
       registered += voters
     }

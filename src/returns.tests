@@ -35,6 +35,7 @@ test "outstanding ballots are unknown until every method has an estimate" {
 test "a precinct or a method has to be the contest's" {
   var returns = Returns(mayor())
   expect returns.add_report("West", 1, report(1, 1, 1)) fails :precinct("West")
+  expect returns.mark_finished("West", 1) fails :precinct("West")
   expect returns.add_estimate("fax", 1, Estimate { lower: 0, upper: 0 }) fails :method("fax")
   expect returns.add_expected("West", 1, Estimate { lower: 0, upper: 0 }) fails :precinct("West")
 }
@@ -63,4 +64,46 @@ test "outstanding ballots are unknown while a remainder is" {
   expect returns.outstanding() is none
   returns.add_report("North", 2, Report { ..report(3, 2, 1), final: true })
   expect returns.outstanding() == Outstanding { lower: 0, upper: 100 }
+}
+
+fn as_final(sent: Report) -> Report { Report { ..sent, final: true } }
+
+test "a finished report is final, until a higher revision reopens the precinct" {
+  var returns = counted(mayor(), report(3, 2, 1), 0)
+  returns.mark_finished("North", 1)
+  expect returns.report("North") == :current(1, as_final(report(3, 2, 1)))
+  expect returns.report("South") == :current(1, report(0, 0, 0))
+
+  returns.add_report("North", 2, report(4, 2, 1))
+  returns.mark_finished("North", 1)
+  expect returns.report("North") == :current(2, report(4, 2, 1))
+}
+
+test "a mark for another revision neither finishes a report nor undoes its mark" {
+  var returns = counted(mayor(), report(3, 2, 1), 0)
+  other = each<Count>(0, 2)
+  returns.mark_finished("North", other)
+  expect returns.report("North") == :current(1, report(3, 2, 1))
+  returns.mark_finished("North", 1)
+  returns.mark_finished("North", other)
+  expect returns.report("North") == :current(1, as_final(report(3, 2, 1)))
+}
+
+test "a mark that comes before its report waits for it" {
+  var returns = Returns(mayor())
+  returns.mark_finished("North", 1)
+  expect returns.report("North") == :missing and returns.precincts_reporting() == 0
+  returns.add_report("North", 1, report(3, 2, 1))
+  expect returns.report("North") == :current(1, as_final(report(3, 2, 1)))
+}
+
+test "a finished report is still compared as it was sent" {
+  var returns = counted(mayor(), report(3, 2, 1), 0)
+  returns.mark_finished("North", 1)
+  returns.add_report("North", 1, report(3, 2, 1))
+  expect returns.report("North") == :current(1, as_final(report(3, 2, 1)))
+
+  returns.add_report("North", 1, each(report(2, 3, 1), as_final(report(3, 2, 1))))
+  returns.mark_finished("North", 1)
+  expect returns.report("North") == :disputed(1)
 }
