@@ -44,6 +44,7 @@ pub type Update = desk.Update
 pub type ReportUpdate = desk.ReportUpdate
 pub type EstimateUpdate = desk.EstimateUpdate
 pub type ExpectedUpdate = desk.ExpectedUpdate
+pub type FinishedUpdate = desk.FinishedUpdate
 pub type Returns = returns.Returns
 pub type Report = returns.Report
 pub type Estimate = returns.Estimate

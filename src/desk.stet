@@ -7,7 +7,11 @@ import ./returns { Estimate, Report, Returns, Unknown }
 
 pub data Setup { margins: Margins, contests: Map<Text, Contest> }
 
-pub type Update = report(ReportUpdate) | estimate(EstimateUpdate) | expected(ExpectedUpdate)
+pub type Update =
+  | report(ReportUpdate)
+  | estimate(EstimateUpdate)
+  | expected(ExpectedUpdate)
+  | finished(FinishedUpdate)
 
 pub data ReportUpdate {
   contest: Text,
@@ -27,6 +31,9 @@ pub data ExpectedUpdate {
   lower: Count,
   upper: Count,
 }
+
+// The revision is that of the report that's to be final.
+pub data FinishedUpdate { contest: Text, precinct: Text, revision: Count }
 
 pub Setup is Json
 pub Update is Json { tag = :member("type") }
@@ -75,6 +82,8 @@ pub fn Desk.apply(edit self, take update: Update) fails Unknown {
       @returns(contest).add_estimate(method, revision, Estimate { lower, upper })
     :expected(ExpectedUpdate { contest, precinct, revision, lower, upper }) =>
       @returns(contest).add_expected(precinct, revision, Estimate { lower, upper })
+    :finished(FinishedUpdate { contest, precinct, revision }) =>
+      @returns(contest).mark_finished(precinct, revision)
   }
 }
 
@@ -83,6 +92,7 @@ spec fn contest_of(update: Update) -> Text {
     :report(report) => report.contest
     :estimate(estimate) => estimate.contest
     :expected(expected) => expected.contest
+    :finished(finished) => finished.contest
   }
 }
 
@@ -91,19 +101,25 @@ spec fn has_source(contest: Contest, update: Update) -> Bool {
     :report(report) => contest.precincts.has(report.precinct)
     :estimate(estimate) => contest.methods.has(estimate.method)
     :expected(expected) => contest.precincts.has(expected.precinct)
+    :finished(finished) => contest.precincts.has(finished.precinct)
   }
 }
 
-// Whether `now` is `was` with this update's figures, under its own precinct or method.
+// Whether `now` is `was` with this update's figures or mark, under its own precinct or method.
 spec fn records(was: Returns, now: Returns, update: Update) -> Bool {
   identical(now.contest, was.contest)
     and (every precinct: Text {
       if update is :report(sent) and sent.precinct == precinct {
         report = Report { ballots: sent.ballots, votes: sent.votes, final: sent.final }
-        identical(now.report(precinct), was.report(precinct).after(sent.revision, report))
+        identical(now.sent_report(precinct), was.sent_report(precinct).after(sent.revision, report))
       } else {
-        identical(now.report(precinct), was.report(precinct))
+        identical(now.sent_report(precinct), was.sent_report(precinct))
       }
+    })
+    and (every precinct: Text, revision: Count {
+      is_named =
+        update is :finished(sent) and sent.precinct == precinct and sent.revision == revision
+      now.is_marked(precinct, revision) == (is_named or was.is_marked(precinct, revision))
     })
     and (every precinct: Text {
       if update is :expected(sent) and sent.precinct == precinct {

@@ -28,6 +28,14 @@ test "updates reach their own contest, and no other" {
   expect desk.assess_all().keys() == ["Mayor", "Clerk"]
 }
 
+test "a finished line reaches its own contest, and no other" {
+  var desk = new_desk()
+  for line in [report_json, report_json.replace("Mayor", "Clerk")] { desk.apply(read_update(line)) }
+  desk.apply(read_update(`{"type":"finished","contest":"Clerk","precinct":"North","revision":1}`))
+  expect desk.returns("Clerk").report("North") is :current(1, Report { final: true, .. })
+  expect desk.returns("Mayor").report("North") is :current(1, Report { final: false, .. })
+}
+
 test "a contest has to be in the setup" {
   var desk = new_desk()
   expect desk.assess("Judge") fails Unknown.contest("Judge")

@@ -82,11 +82,35 @@ fn a_countdown() {
   }
 }
 
+fn a_finished_precinct() {
+  var mayor = Returns(Contest {
+    seats: 1,
+    rule: :plurality,
+    candidates: ["Ann"],
+    methods: ["mail"],
+    precincts: Map.of_pairs([("East", Precinct { registered: 900 })]),
+  })
+
+  mayor.add_report("East", 1, Report { ballots: 0, votes: Map.of_pairs([("Ann", 0)]) })
+  mayor.mark_finished("East", 1)
+  if mayor.report("East") is :current(revision, report) {
+    Console.print("{revision}: {report.final}")
+  }
+
+  var desk = Desk(callrace.Setup {
+    margins: Margins {}, contests: Map.of_pairs([("Mayor", mayor.contest)]),
+  })
+  desk.apply(:finished(callrace.FinishedUpdate {
+    contest: "Mayor", precinct: "Est", revision: 1,
+  })) catch callrace.Unknown(unknown) { Console.print("{unknown}") }
+}
+
 fn main() {
   one_contest()
   an_election()
   an_empty_precinct()
   a_countdown()
+  a_finished_precinct()
 }
 """
 
@@ -98,6 +122,8 @@ there's no contest "Judge"
 900: East has 900
 East: 70 to 90, false
 70: Precinct East is final with 60 ballots, but at least 70 were expected.
+1: true
+the contest has no precinct "Est"
 """
 
 with tempfile.TemporaryDirectory() as project:

@@ -701,3 +701,127 @@ test "the README's night is called with no estimate retyped" with scenarios {
     expect outstanding_line() == outstanding
   })
 }
+
+fn finished_line(precinct: Str, revision: Int) -> Text {
+  `{"type": "finished", "contest": "Mayor", `
+    + "\"precinct\": \"{precinct}\", \"revision\": {revision}}"
+}
+
+test "a finished line calls the race, as a final report would" with scenarios {
+  (report, finished) = (even_report(1900), finished_line("East", 1))
+  race = countdown(
+    each<List<Text>>(
+      [report, finished],
+      [report, finished, finished],
+      [report, finished, report],
+      [marked(report)],
+      [marked(report), finished],
+    )
+  )
+  with_race(race, () => {
+    expect run_command("setup feed").stdout.lines() == [
+      "Mayor: won",
+      "  2,900 ballots counted, from 2 of 2 precincts.",
+      "  0 outstanding. Calls allow for 0, and a margin of 0 votes.",
+      "  Candidate  Label       Votes  At most  Place",
+      "  A          elected     1,550    1,550  1",
+      "  B          eliminated  1,350    1,350  2",
+    ]
+    expect_the_same_backward(race)
+  })
+}
+
+test "a finished line for another precinct or revision changes nothing" with scenarios {
+  others = each<List<Text>>(
+    [],
+    [finished_line("West", 1)],
+    [finished_line("East", 0)],
+    [finished_line("East", 2)],
+  )
+  with_race(countdown([even_report(1900)] + others), () => {
+    expect outstanding_line() == "0 to 200 outstanding. Calls allow for 200"
+    expect calls() == no_call
+  })
+}
+
+test "a correction reopens a finished precinct, until it's marked too" with scenarios {
+  reopened = [even_report(1900), finished_line("East", 1), report_line("East", 2, 925, 925)]
+  (later, outstanding, outcome) = each<(List<Text>, Str, Str)>(
+    ([], "0 to 250 outstanding. Calls allow for 250", no_call),
+    ([finished_line("East", 1)], "0 to 250 outstanding. Calls allow for 250", no_call),
+    ([finished_line("East", 2)], "0 outstanding. Calls allow for 0", a_wins),
+  )
+  race = countdown(reopened + later)
+  with_race(race, () => {
+    expect outstanding_line() == outstanding
+    expect calls() == outcome
+    expect json.parse(field("candidates")).root().items().map(each => each.at("votes").json())
+      == ["1525", "1325"]
+    expect_the_same_backward(race)
+  })
+}
+
+test "a finished precinct is held if it's short of its total, or disputed" with scenarios {
+  dispute = "Precinct East has different reports with revision 1."
+  (reports, hold) = each<(List<Text>, Str)>(
+    (
+      [even_report(800)],
+      "Precinct East is final with 800 ballots, but at least 1,800 were expected.",
+    ),
+    ([even_report(1900), report_line("East", 1, 951, 949)], dispute),
+    ([even_report(1900), marked(even_report(1900))], dispute),
+  )
+  race = countdown(reports + [finished_line("East", 1)])
+  with_race(race, () => {
+    expect field("holds") == json.encode([hold])
+    expect_the_same_backward(race)
+  })
+}
+
+test "a finished line ends the remainder of a precinct that's over" with scenarios {
+  (later, outstanding, outcome) = each<(List<Text>, Str, Str)>(
+    ([], "20 to 949 outstanding. Calls allow for 1,044", no_call),
+    ([finished_line("East", 1)], "20 to 50 outstanding. Calls allow for 55", a_wins),
+  )
+  lines = [even_report(2101)] + later
+  with_race(
+    Race { ..countdown(lines), margins: `"extra_percent": 10`, lower: 20, upper: 50 },
+    () => {
+      expect outstanding_line() == outstanding
+      expect field("allowance").contains("remaining") == later.is_empty()
+      expect calls() == outcome
+    },
+  )
+}
+
+test "a finished report of zeros isn't empty, but a precinct with no report is" with scenarios {
+  (zeros, finished) = (report_line("East", 1, 0, 0), finished_line("East", 1))
+  (reports, upper, allowance, outcome) = each<(List<Text>, Int, Str, Str)>(
+    ([zeros], 0, "3000, margin 0", no_call),
+    ([zeros, finished], 0, "0, margin 0", a_wins),
+    ([finished], 1, "3000, margin 0", no_call),
+  )
+  with_race(Race { others: east(3000), upper, reports }, () => {
+    expect allowed() == allowance
+    expect field("allowance").contains("raised_for") == (outcome == no_call)
+    expect calls() == outcome
+  })
+}
+
+test "a finished line that can't be used is refused" with scenarios {
+  (good, bad, reason) = each(
+    ("East", "Est", `the contest has no precinct "Est"`),
+    ("Mayor", "Judge", `there's no contest "Judge"`),
+    (`"type": "finished", `, "", `"type": is needed`),
+    (`"contest": "Mayor", `, "", `"contest": is needed`),
+    (`"precinct": "East", `, "", `"precinct": is needed`),
+    (`, "revision": 1`, "", `"revision": is needed`),
+    ("1", "-1", `"revision": must be 0 to 10000000000`),
+    ("1", "10000000001", `"revision": must be 0 to 10000000000`),
+    ("1", `1, "final": false`, `"final": line 1: the name at column 77 isn't allowed here`),
+  )
+  line = finished_line("East", 1).replace(good, bad)
+  with_race(Race { others: east(3000), reports: [line] }, () => {
+    expect run_command("setup feed") == refusal("feed line 3: {reason}")
+  })
+}
