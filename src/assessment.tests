@@ -357,7 +357,11 @@ fn Countdown.modeled(self, mail: Int) -> Modeled {
   Modeled { is_held, empty_voters, upper: registered - count, over: true }
 }
 
-type Line = report(Text, Count, Report) | expected(Text, Count, Estimate) | mail(Estimate)
+type Line =
+  | report(Text, Count, Report)
+  | expected(Text, Count, Estimate)
+  | mail(Estimate)
+  | finished(Text, Count)
 
 // North has no expected total. The lines are shuffled by the seed.
 fn with_countdowns(
@@ -382,14 +386,19 @@ fn with_countdowns(
     }
   }
 
+  shuffled_into(Contest { ..mayor(rule), methods: ["mail"], precincts }, lines, seed)
+}
+
+fn shuffled_into(take contest: Contest, take lines: List<Line>, seed: u64) -> Returns {
   var rng = random.new(seed)
   rng.shuffle(edit lines)
-  var returns = Returns(Contest { ..mayor(rule), methods: ["mail"], precincts })
+  var returns = Returns(contest)
   for line in lines {
     match line {
       :report(name, revision, figures) => returns.add_report(name, revision, figures)
       :expected(name, revision, total) => returns.add_expected(name, revision, total)
       :mail(estimate) => returns.add_estimate("mail", 1, estimate)
+      :finished(name, revision) => returns.mark_finished(name, revision)
     }
   }
 
@@ -457,4 +466,44 @@ test "any night of expected totals and corrections gets the model's answer, in a
       assessment.candidates.first_where(each => each.name == name) else panic("everyone is listed")
     expect standing.label == model.agreed_label(rules, ends, at, margin)
   }
+}
+
+// What a small precinct sends, and the revisions that the desk marks. Two reports may share one.
+data Phoned { registered: Few?, total: (Pair, Pair)?, reports: Sent, marks: Marks }
+
+type Sent = List<(Pair, Bit, Bit, Bool)> where it.size <= 3  // a revision, two votes and `final`
+type Marks = List<Pair> where it.size <= 3
+
+test "any finished lines give the answer of reports that were sent as final, in any order" (
+  rule: DrawnRule,
+  wards: [Phoned; 2],
+  seed: u64,
+) {
+  var precincts = Map<Text, Precinct>()
+  var phoned: List<Line> = [:mail(Estimate { lower: 0, upper: each(0, 1) })]
+  var retyped = copy phoned
+  for at, ward in wards {
+    name = "Ward {at}"
+    precincts[name] = Precinct { registered: ward.registered }
+    for revision in ward.marks { phoned.push(:finished(name, revision)) }
+    if ward.total is some((lower, room)) {
+      total: Line = :expected(name, 1, Estimate { lower, upper: lower + room })
+      phoned.push(total)
+      retyped.push(total)
+    }
+
+    for sent in ward.reports {
+      (revision, ann, bo, final) = sent
+      is_disputed = ward.reports.any(other => other.0 == revision and other != sent)
+      is_finished = ward.marks.has(revision) and not is_disputed
+      figures = report(ann, bo, 0)
+      phoned.push(:report(name, revision, Report { ..figures, final }))
+      retyped.push(:report(name, revision, Report { ..figures, final: final or is_finished }))
+    }
+  }
+
+  contest = Contest { ..mayor(rule.rule()), methods: ["mail"], precincts }
+  answer = assess(shuffled_into(contest, retyped, seed), Margins {})
+  expect assess(shuffled_into(contest, phoned, seed), Margins {}) == answer
+  expect assess(shuffled_into(contest, phoned + phoned, ~seed), Margins {}) == answer
 }

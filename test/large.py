@@ -22,6 +22,10 @@ def expected(precinct, revision, lower, upper):
             "lower": lower, "upper": upper}
 
 
+def finished(precinct, revision):
+    return {"type": "finished", "contest": "race", "precinct": precinct, "revision": revision}
+
+
 def assess(race, reports, upper):
     estimate = {"type": "estimate", "contest": "race", "method": "mail", "revision": 1,
                 "lower": 0, "upper": upper}
@@ -77,6 +81,20 @@ def test_a_lopsided_race_is_called_with_nothing_retyped():
     assert assess(race, totals + reports[:74], upper=0)["status"] == "won"
 
 
+def test_a_nation_is_finished_by_phone():
+    precincts = [f"p{n}" for n in range(200_000)]
+    lines = [expected(name, 1, 900, 1300) for name in precincts]
+    lines += [report(name, 1, 1000, {"a": 600, "b": 400}) for name in precincts]
+    lines += [finished(name, 1) for name in precincts]
+    # One precinct is reopened, and then has a mark for a great many other revisions.
+    lines += [report("p7", 2, 1000, {"a": 600, "b": 400})]
+    lines += [finished("p7", revision) for revision in range(3, 200_000)]
+    result = assess(contest(["a", "b"], precincts, registered=1500), lines, upper=0)
+    assert result["status"] == "won"
+    assert result["allowance"]["remaining"] == [
+        {"precinct": "p7", "lower": 0, "upper": 300, "over": False}]
+
+
 def test_a_very_long_ballot_is_explained():
     votes = {f"c{n}": n for n in range(2000)}
     race = contest(list(votes), ["p"], seats=100, rule="majority")
@@ -101,5 +119,6 @@ with tempfile.TemporaryDirectory() as folder:
     test_a_nation_of_the_largest_precincts_is_empty()
     test_a_nation_of_the_largest_precincts_counts_down()
     test_a_lopsided_race_is_called_with_nothing_retyped()
+    test_a_nation_is_finished_by_phone()
     test_a_very_long_ballot_is_explained()
     test_the_largest_counts_are_exact()
