@@ -63,9 +63,9 @@ pub fn Returns.report(self, precinct: Str) -> Latest<Report> {
     identical(result, sent)
   }
 
-  var latest = @sent_report(precinct)
-  if edit latest is :current(revision, report) and @is_marked(precinct, revision) {
-    report.final = true
+  latest = @reports.get(precinct) else return :missing
+  if latest is :current(revision, report) and @is_marked(precinct, revision) {
+    return :current(revision, Report { ..report, final: true })
   }
 
   latest
@@ -76,7 +76,8 @@ internal fn Returns.sent_report(self, precinct: Str) -> Latest<Report> {
 }
 
 internal fn Returns.is_marked(self, precinct: Str, revision: Count) -> Bool {
-  @finished.has((precinct, revision))
+  // The lookup copies the name, which a contest with no marks is spared.
+  not @finished.is_empty() and @finished.has((precinct, revision))
 }
 
 pub spec fn Returns.has_marks_of(self, other: Returns) -> Bool {
