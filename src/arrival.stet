@@ -1,11 +1,12 @@
 // Proves that the order of the feed's lines makes no difference to the figures behind a call.
 import ./contest { Count }
+import ./latest { Latest }
 import ./returns { Estimate, Report, Returns }
 
 // The name is a precinct's, or for an estimate a method's.
 pub data Arrival { name: Text, revision: Count, figures: Figures }
 
-pub type Figures = report(Report) | estimate(Estimate) | expected(Estimate)
+pub type Figures = report(Report) | estimate(Estimate) | expected(Estimate) | finished
 
 // Swapping two lines that come one after the other leaves the same count, outstanding ballots and
 // empty precincts, whatever came before them and whatever comes later. Any order can be reached by
@@ -24,10 +25,10 @@ pub fn a_swap_keeps_the_figures(
   receive(edit one, b)
   receive(edit other, b)
   receive(edit other, a)
-  prove every name: Text { one.report(name) == other.report(name) } by {
+  prove every name: Text { one.sent_report(name) == other.sent_report(name) } by {
     if a.figures is :report(first) and b.figures is :report(second) {
       returns.reports_come_in_any_order(
-        before.report(name),
+        before.sent_report(name),
         (a.revision, first),
         (b.revision, second),
       )
@@ -35,19 +36,50 @@ pub fn a_swap_keeps_the_figures(
   }
 
   for arrival in later {
-    invariant identical(one.contest, other.contest)
-    invariant every name: Text { one.report(name) == other.report(name) }
+    invariant identical(one.contest, other.contest) and one.has_marks_of(other)
+    invariant every name: Text { one.sent_report(name) == other.sent_report(name) }
     invariant every name: Text { one.estimate(name) == other.estimate(name) }
     invariant every name: Text { one.expected(name) == other.expected(name) }
+
+    if arrival.figures is :report(report) {
+      proof equal_reports_stay_equal(
+        one.sent_report(arrival.name),
+        other.sent_report(arrival.name),
+        arrival.revision,
+        report,
+      )
+    }
 
     receive(edit one, arrival)
     receive(edit other, arrival)
   }
 
+  have_the_same_figures(one, other, candidate)
+}
+
+fn have_the_same_figures(one: Returns, other: Returns, candidate: Str) -> Bool {
+  proved require identical(one.contest, other.contest)
+  proved require every name: Text { one.report(name) == other.report(name) }
+  proved require every name: Text { one.estimate(name) == other.estimate(name) }
+  proved require every name: Text { one.expected(name) == other.expected(name) }
+  claim result
+
+  prove one.exact_lower() == other.exact_lower()
+  prove one.exact_upper() == other.exact_upper()
   one.votes(candidate) == other.votes(candidate)
     and one.ballots() == other.ballots()
     and one.outstanding() == other.outstanding()
     and one.empty_precincts() == other.empty_precincts()
+}
+
+proof fn equal_reports_stay_equal(
+  one: Latest<Report>,
+  other: Latest<Report>,
+  revision: Count,
+  report: Report,
+) {
+  require one == other
+  claim one.after(revision, report) == other.after(revision, report)
 }
 
 // A line with an unknown name is refused, and the rest carry on.
@@ -55,12 +87,18 @@ fn receive(edit received: Returns, arrival: Arrival) {
   spec is_precinct = (old received).contest.precincts.has(arrival.name)
   claim identical(received.contest, old received.contest)
   claim every name: Text {
-    was = (old received).report(name)
+    was = (old received).sent_report(name)
     if name == arrival.name and is_precinct and arrival.figures is :report(report) {
-      identical(received.report(name), was.after(arrival.revision, report))
+      identical(received.sent_report(name), was.after(arrival.revision, report))
     } else {
-      identical(received.report(name), was)
+      identical(received.sent_report(name), was)
     }
+  }
+
+  claim every name: Text, number: Count {
+    is_named = name == arrival.name and is_precinct and number == arrival.revision
+    received.is_marked(name, number)
+      == ((old received).is_marked(name, number) or (is_named and arrival.figures is :finished))
   }
 
   claim every name: Text {
@@ -87,5 +125,6 @@ fn receive(edit received: Returns, arrival: Arrival) {
     :report(report) => received.add_report(name, revision, report) catch _ {}
     :estimate(estimate) => received.add_estimate(name, revision, estimate) catch _ {}
     :expected(total) => received.add_expected(name, revision, total) catch _ {}
+    :finished => received.mark_finished(name, revision) catch _ {}
   }
 }
