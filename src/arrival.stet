@@ -1,5 +1,6 @@
-// Proves that the order of the feed's lines makes no difference to the figures behind a call.
-import ./contest { Count }
+// Proves that the order of the feed's lines makes no difference to the figures behind a call, and
+// nor does the way that a report came to be final.
+import ./contest { Contest, Count }
 import ./latest { Latest }
 import ./returns { Estimate, Report, Returns }
 
@@ -55,6 +56,60 @@ pub fn a_swap_keeps_the_figures(
   }
 
   have_the_same_figures(one, other, candidate)
+}
+
+// Marking a report finished leaves the same figures as sending every copy of it as final, whatever
+// else the feed has, unless that report is disputed. The mark comes first here, and swaps can take
+// it anywhere.
+pub fn a_mark_is_as_good_as_final(
+  contest: Contest,
+  precinct: Str,
+  revision: Count,
+  lines: [Arrival],
+  candidate: Str,
+) -> Bool {
+  require contest.precincts.has(precinct)
+  claim result
+
+  var marked = Returns(contest), retyped = Returns(contest)
+  receive(edit marked, Arrival { name: precinct, revision, figures: :finished })
+  for arrival in lines {
+    invariant identical(marked.contest, retyped.contest)
+    invariant is_retyped(marked.sent_report(precinct), retyped.sent_report(precinct), revision)
+    invariant every name: Text {
+      name == precinct or identical(marked.sent_report(name), retyped.sent_report(name))
+    }
+
+    invariant every name: Text, number: Count {
+      marked.is_marked(name, number)
+        == (retyped.is_marked(name, number) or (name == precinct and number == revision))
+    }
+
+    invariant every name: Text { marked.estimate(name) == retyped.estimate(name) }
+    invariant every name: Text { marked.expected(name) == retyped.expected(name) }
+
+    receive(edit marked, arrival)
+    receive(edit retyped, sent_as_final(arrival, precinct, revision))
+  }
+
+  marked.report(precinct) == :disputed(revision)
+    or have_the_same_figures(marked, retyped, candidate)
+}
+
+fn sent_as_final(arrival: Arrival, precinct: Str, revision: Count) -> Arrival {
+  :report(report) = arrival.figures else return arrival
+  if arrival.name != precinct or arrival.revision != revision { return arrival }
+  Arrival { ..arrival, figures: :report(Report { ..report, final: true }) }
+}
+
+// Two reports that differ only in `final` are disputed as they were sent, and agree once retyped.
+spec fn is_retyped(sent: Latest<Report>, retyped: Latest<Report>, revision: Count) -> Bool {
+  match sent {
+    :current(number, report) if number == revision =>
+      identical(retyped, :current(revision, Report { ..report, final: true }))
+    :disputed(number) if number == revision => retyped.revision() == revision
+    else => identical(retyped, sent)
+  }
 }
 
 fn have_the_same_figures(one: Returns, other: Returns, candidate: Str) -> Bool {
