@@ -68,8 +68,8 @@ The `allowance`, in JSON and in the library, then has `raised_for`, with the nam
 in the setup's order, and the sum of their `registered` voters.
 
 ### The feed
-Each line is a precinct's whole count so far, an estimate of one method's outstanding ballots, or a
-precinct's [expected total](#expected-totals):
+Each line is a precinct's whole count so far, an estimate of one method's outstanding ballots, a
+precinct's [expected total](#expected-totals), or word that it has [finished](#finished-precincts):
 
     {"type": "report", "contest": "Sheriff", "precinct": "South", "revision": 2, "ballots": 4000, "votes": {"Hale": 2600, "Ito": 1400}}
     {"type": "estimate", "contest": "Sheriff", "method": "mail", "revision": 2, "lower": 0, "upper": 40}
@@ -132,14 +132,28 @@ That's the precincts whose upper remainder is above 0, largest first, with ties 
 The text names three at most. The `allowance` has them all as `remaining`, each with its `precinct`,
 `lower`, `upper` and `over`. If there are none, JSON leaves it out, and the library's list is empty.
 
+### Finished precincts
+If a county's reports don't say that they're final, the desk can say so, without retyping one. All four
+fields are needed, and the `revision` is that of the report that the desk is looking at:
+
+    {"type": "finished", "contest": "Mayor", "precinct": "East", "revision": 2}
+
+While that's the precinct's current report, it's final, with the same figures and revision. Put this
+line in place of the night's last, and 20 to 50 are outstanding, on East's 1,900 ballots.
+
+A report with a higher revision reopens the precinct. The line does nothing to a report of any other
+revision, isn't an error if there's none of its own, and doesn't settle a dispute. Like any line, it
+counts wherever it comes in the feed, even before its report.
+
 ## The library
 In your own project, run `stet add DIR newsroom/callrace`, where DIR is this folder, and write
 `import newsroom/callrace`. [callrace.stet](callrace.stet) lists what it offers.
 
 For one contest, fill a `Returns` and pass it to `assess`, as [demo/library.stet](demo/library.stet)
-does. `add_expected` gives it a precinct's expected total, and a `Report` may be `final`. For an
-election, a `Desk` takes the setup and the feed's updates, which `read_setup` and `read_update` get
-from JSON. Holds and obstacles come back as data, and print as sentences.
+does. `add_expected` gives it a precinct's expected total. A `Report` may be `final`, or
+`mark_finished(precinct, revision)` makes it so. For an election, a `Desk` takes the setup and the
+feed's updates, which `read_setup` and `read_update` get from JSON. Holds and obstacles come back as
+data, and print as sentences.
 
 ## What's proved
 The proofs run from the setup and the updates, once they've been read, to the assessments that are
@@ -178,6 +192,9 @@ src/arrival.stet)
 - A higher revision replaces a report, an estimate or an expected total, a lower one changes nothing,
   and a different one of the same revision is disputed. Two for the same precinct or method leave the
   same figures in either order, and a repeat changes nothing.
+- A finished line makes the report that it names final while that's the current one, and changes no
+  other report. Unless that report is disputed, the votes, ballots, outstanding ballots and empty
+  precincts are the same as if it had been sent as final.
 
 **The explanations** (src/obstacles.stet)
 - Unless the contest is held, every undecided candidate has a reason, and nobody else does.
@@ -203,13 +220,15 @@ counts, and so is the command's JSON for generated feeds.
 - Which reasons are given, and whether the doubt is a reversal, a tie or the margin.
 - Which holds are listed, their order, and the figures in them.
 - That the order of a whole feed makes no difference to the rest of the answer.
-- That a feed with no expected total and no final report gets the answer that it always did.
+- That the rest of the answer for a finished report is the same as for one that was sent as final.
+- That a feed which doesn't use expected totals, final reports or finished lines gets the answer that
+  it did before they were added, but for the sorting of a report's holds by candidate.
 - The count of precincts reporting, and that candidates with equal votes, and precincts with equal
   upper remainders, keep the setup's order.
 - Reading, wording and writing, the margins' defaults and the exit codes. The ranges of numbers are
   checked as they're read. test/large.py runs 200,000 precincts with a correction for each, as many
-  with all but one empty, as many with expected totals, and a ballot of 2,000 candidates.
-  test/as_a_dependency.py adds the library to another project, and calls it there.
+  with all but one empty, as many with expected totals, as many marked finished, and a ballot of 2,000
+  candidates. test/as_a_dependency.py adds the library to another project, and calls it there.
 
 ## Limits
 - **Beyond the floor, every call rests on the upper estimates and the expected upper limits.** Nothing
@@ -221,7 +240,11 @@ counts, and so is the command's JSON for generated feeds.
   total, raise the estimates before you send one.
 - The floor isn't added to the estimates or the remainders, so the estimates should still include the
   ballots of any empty precinct that has no expected total.
-- `final` is taken on trust. Only an expected total's lower limit can show that it came too soon.
+- `final` and a finished line are taken on trust. Only an expected total's lower limit can show that
+  one came too soon.
+- A finished line can't be withdrawn. If its revision is too high, it will finish the county's report of
+  that revision when it comes, so check the number.
+- If the county resends a finished report as final, under the same revision, the two are disputed.
 - A precinct where nobody voted stays empty, unless its report is final, or the setup gives it 0
   registered voters, or no figure.
 - The default turnout of 100% delays calls. A newsroom that knows its turnout can lower it.

@@ -702,6 +702,15 @@ test "the README's night is called with no estimate retyped" with scenarios {
   })
 }
 
+test "the README's finished line can end its night" with scenarios {
+  finished = `{"type": "finished", "contest": "Mayor", "precinct": "East", "revision": 2}`
+  night = night_feed.lines()[..6].join("\n") + "\n" + finished
+  scenarios.run(main, autostart: false, files: [("setup", night_setup), ("feed", night)], () => {
+    expect field("ballots") == "2900"
+    expect outstanding_line() == "20 to 50 outstanding. Calls allow for 50"
+  })
+}
+
 fn finished_line(precinct: Str, revision: Int) -> Text {
   `{"type": "finished", "contest": "Mayor", `
     + "\"precinct\": \"{precinct}\", \"revision\": {revision}}"
