@@ -53,7 +53,16 @@ pub fn Desk.new(setup: Setup) -> Desk {
   }
 
   var contests = Map<Text, Returns>()
-  for name, contest in setup.contests { contests[name] = Returns(contest) }
+  for name, contest in setup.contests {
+    // Stating what's done keeps the proof quick.
+    invariant every done, each in setup.contests {
+      _rest.has(done)
+        or (contests.get(done) is some(received) and identical(received, Returns(each)))
+    }
+
+    contests[name] = Returns(contest)
+  }
+
   Desk { margins: setup.margins, contests }
 }
 
