@@ -157,16 +157,20 @@ data, and print as sentences.
 
 ## What's proved
 The proofs run from the setup and the updates, once they've been read, to the assessments that are
-about to be printed. An *ending* is any way of casting up to the ballots that are allowed for, with
-any winner of a tie, and with each gap within the margin going either way.
+about to be printed.
+
+An *ending* is any way that the count could finish, with no more new ballots than "Calls allow for".
+A tie may go either way, and so may a gap to a rival or to the threshold that's within the margin.
+**Nothing proves that the real count stays within that many ballots.** See [Limits](#limits).
 
 **The calls** (src/published.stet, src/guarantees.stet)
 - The label beside a name is undecided, or else it's what happens to that candidate in every ending.
   So a possible tie at the deciding place is undecided, and there are never more winners than seats.
-- Whatever the estimates say, no label can be overturned by the voters of the empty precincts, at the
-  newsroom's turnout.
-- No label can be overturned by the unfinished precincts reaching their expected upper limits, together
-  with the methods' upper estimates. That's so after any correction.
+- No label can be overturned by either of these alone. That's so for the labels after any correction
+  too. **But the two together can overturn one.**
+  - The voters of the empty precincts, at the newsroom's turnout, whatever the estimates say.
+  - The methods' upper estimates, plus the ballots that would bring the unfinished precincts to their
+    expected upper limits. A precinct with no expected total adds nothing to this.
 - Unless the contest is held, a candidate who isn't named a winner misses the seat in some ending.
 - No ending overturns a status. If it's `won`, today's leaders take the seats and nobody advances. If
   it's `field_set`, someone advances and every label stands. If it's `runoff_certain`, a seat is left
@@ -177,29 +181,33 @@ any winner of a tie, and with each gap within the margin going either way.
 src/arrival.stet)
 - Every candidate is listed once. Their votes, and the count of ballots, are the exact sums of the
   current reports of the contest's precincts.
-- The outstanding ballots are the exact sum of the estimates and the remainders, each as its table says.
-- The ballots allowed for are the larger of the floor and that sum's upper limit with both extras. They
-  and the margin are just what the table of margins says, no more and no less.
+- The outstanding ballots are the exact sum of the methods' estimates and the precincts'
+  [remainders](#expected-totals).
+- Calls allow for the most outstanding ballots plus both extras, or for the floor if that's larger.
+  That figure and the margin are exactly as [the setup](#the-setup) describes.
 - Unless the contest is held, `remaining` has each precinct whose upper remainder is above 0 once, with
   its own figures, and the largest first.
 - Unless the contest is held, `raised_for` is there if and only if the floor is strictly larger. It has
   just the empty precincts, in the setup's order, and the exact sum of their registered voters.
-- Swapping two consecutive lines for a contest, whatever comes before and after, leaves the same votes,
-  ballots, outstanding ballots and empty precincts. So their order makes no difference to those.
-- A contest is held, with everyone undecided, if and only if something in the list of holds is so.
+- The order of a contest's lines makes no difference to its votes, ballots, outstanding ballots or
+  empty precincts.
+- A contest is held, with everyone undecided, if and only if it has one of the faults that are listed
+  under [The feed](#the-feed).
 - An update changes only the precinct or method that it names, in the contest that it names. It's
-  refused, and changes nothing, just when the setup has no such name.
+  refused if and only if the setup has no such name, and then it changes nothing.
 - A higher revision replaces a report, an estimate or an expected total, a lower one changes nothing,
   and a different one of the same revision is disputed. Two for the same precinct or method leave the
   same figures in either order, and a repeat changes nothing.
-- A finished line makes the report that it names final while that's the current one, and changes no
-  other report. Unless that report is disputed, the votes, ballots, outstanding ballots and empty
-  precincts are the same as if it had been sent as final.
+- A finished line makes the report that it names final while that's the current one, even if the line
+  came first. It changes no other report. Unless that report is disputed, the votes, ballots,
+  outstanding ballots and empty precincts are the same as if it had been sent as final.
 
 **The explanations** (src/obstacles.stet)
 - Unless the contest is held, every undecided candidate has a reason, and nobody else does.
 - "Needs 339 of the outstanding ballots" is exact: gaining 339 clears the threshold and the margin in
-  every ending, and gaining 338 doesn't. If there's no figure, not even all of them would.
+  every ending, and gaining 338 doesn't. That's 339 of the ballots that calls allow for, which can be
+  more than are shown as outstanding. If the reason is "too close to the threshold", not even all of
+  them would be enough.
 - "Leads" or "trails" gives the real gap to the rival just across that place, by name. A rival who
   "could still win outright" does in some ending.
 
@@ -211,12 +219,13 @@ src/guarantees.stet, so read that against your state's law.
 Labels, statuses and reasons are compared with a model that casts every possible ballot in small
 counts, and so is the command's JSON for generated feeds.
 
-- That the other calls come as soon as they safely can. **Under a majority rule these can be late,**
-  though not once no more ballots are allowed for:
+- That calls other than "elected" come as soon as they safely can. **Under a majority rule these can be
+  late,** while calls allow for any more ballots:
   - advancing and `runoff_certain`, if there are several seats
   - eliminated, if the threshold is a share of the votes and a ballot may cast several, even for one
     seat
   - `field_set`, while it waits for one of those labels.
+- That a range of places is no wider than it need be. Only a few examples test that.
 - Which reasons are given, and whether the doubt is a reversal, a tie or the margin.
 - Which holds are listed, their order, and the figures in them.
 - That the order of a whole feed makes no difference to the rest of the answer.
