@@ -54,3 +54,53 @@ registered.
 
 The owner has already accepted the late calls under a majority rule, and that two thirds can't be
 stated exactly. Both are as README.md says.
+
+## 2027-01-09, second review, at 5487b2b
+**No bug found.** This one looked where the first didn't, and found five more gaps for the owner.
+
+### What was tried
+- 75,000 random contests, over half of them held, against a new model of the holds. The wording, figures
+  and order of every hold matched, and so did the count of precincts reporting.
+- 22,500 more, with up to seven candidates and four seats, casting every ending. Statuses and labels
+  matched, but for the late calls that README.md lists. Whoever could either win or miss the threshold,
+  or could be eliminated, had a reason that said so. For all 97,500, the text agreed with the JSON.
+- About 90 more odd inputs: one rule's fields under another, names repeated by a `\u` escape, percentages
+  with exponents or in quotes, byte-order marks, UTF-16, and names that are blank, right-to-left or the
+  same as a field's. Each was read rightly or refused. README.md's examples run as shown.
+- A feed that's renamed over, truncated, rewritten, added to or deleted during the read, a signal, a reset
+  socket, closed streams and wrong arguments. None gave labels from part of a feed.
+- 1,100 candidates for 93 seats in 600 precincts, a million finished lines, 9,429 methods revised 30
+  times, and 6.75 million holds. Each took under 4 s. 200,000 methods took 50 s, but no real contest has
+  that many ways of voting.
+- The library from another project: a setup and updates saved as JSON and read back, a copied `Desk`, and
+  an assessment after each of 10,000 reports. The call came on the right report, and then stood.
+
+### For the owner to decide
+Worst first, and numbered on from the first review's. The contest is the same as there, unless it says
+otherwise. The first two can name the wrong winner, and README.md's Limits mentions neither.
+
+9. **Ballots that are reported before their votes are taken as blank.** East expects 1,800 to 2,100, and
+   reports 2,000 ballots with 0 votes for each, not final, as a county might if it posts turnout first.
+   That ends its emptiness and cuts its remainder to 100, so A is elected, with no warning. Revision 2 has
+   the same 2,000 ballots, with A 700 and B 1,300, and elects B. Should a report that has ballots but no
+   votes, and isn't final, hold the contest or leave the precinct empty?
+10. **A report with too high a revision hides the county's corrections.** East's report of 950 each is
+    mistyped as revision 11. The county's final revision 2 has A 700 and B 1,300, and the desk marks it
+    finished. Both lines are ignored, and A stays elected, though B won. The highest revision counts, as
+    README.md says, but the output never shows which one that is. Should it, or should it warn of a final
+    report that's been outranked by one that isn't?
+11. **Two reasons can mislead under a majority rule, if there are several seats or votes.** The labels
+    are right in both examples, which have two seats and one report of 1,000 ballots.
+    - A has 900, B 800, C 200 and D 100, and mail is 0 to 700. D "is too close to the threshold", with
+      100 votes against a threshold of 500. Should it say that no share of the ballots would make D sure?
+    - A has 550, B 450 and C 300, under a majority of the `"ballots"`, and mail is 0 to 200. One of B's
+      reasons is "A could still win outright", though B is sure of at least the runoff, whatever A does.
+      Should that be left out?
+12. **Some complete counts are never called.** With West alone, 1,000 registered, a final report and
+    `extra_ballots` of 200, A's 600 to 400 "could end in a tie", though every voter has voted. And a final
+    report of 4 ballots from 3 registered, as same-day registration can give, holds the whole contest until
+    the setup is edited. Should the desk be able to release either from the feed?
+13. **A lone candidate can be sent to a runoff, or elected before the polls close.** A has 400 votes on
+    1,000 ballots, under a majority of the `"ballots"`, and "the field for the next round is set". Under
+    plurality, a lone A is elected with no reports at all, once mail is 0 to 4,000. NOTES.md gives both
+    rules. Should an unopposed candidate have a label of their own?
