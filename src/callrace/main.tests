@@ -834,3 +834,89 @@ test "a finished line that can't be used is refused" with scenarios {
     expect run_command("setup feed") == refusal("feed line 3: {reason}")
   })
 }
+
+fn with_ballots(report: Str, from: Int, to: Int) -> Text {
+  report.replace("\"ballots\": {from}", "\"ballots\": {to}")
+}
+
+// East's first report, which has these ballots and no votes.
+fn turnout(ballots: Int) -> Text { with_ballots(report_line("East", 1, 0, 0), 0, ballots) }
+
+test "a race isn't called on ballots whose votes aren't in" with scenarios {
+  with_race(countdown([turnout(2000)]), () => {
+    expect run_command("setup feed").stdout.lines() == [
+      "Mayor: not ready to call",
+      "  1,000 ballots counted, from 2 of 2 precincts.",
+      "  2,000 to 2,100 outstanding. Calls allow for 3,000, and a margin of 0 votes.",
+      "  That's raised for 1 precinct with 3,000 registered and no ballots counted.",
+      "  Still to count in 1 precinct: East (2,000 to 2,100).",
+      "  Candidate  Label      Votes  At most  Place",
+      "  A          undecided    600    3,600  1 to 2",
+      "  B          undecided    400    3,400  1 to 2",
+      "  - A: Leads B by 200 for first place, and the outstanding ballots could decide it.",
+      "  - B: Trails A by 200 for first place, and the outstanding ballots could decide it.",
+    ]
+  })
+}
+
+test "a report's ballots are counted once it has a vote, or is final" with scenarios {
+  (lines, allowance, outcome) = each<(List<Text>, Str, Str)>(
+    ([turnout(2000), report_line("East", 2, 700, 1300)], "100, margin 0", b_wins),
+    ([turnout(2000), finished_line("East", 1)], "0, margin 0", a_wins),
+    ([marked(turnout(2000))], "0, margin 0", a_wins),
+    ([with_ballots(report_line("East", 1, 1, 0), 1, 2000)], "100, margin 0", a_wins),
+  )
+  race = countdown(lines)
+  with_race(race, () => {
+    expect field("ballots") == "3000"
+    expect allowed() == allowance
+    expect calls() == outcome
+    expect_the_same_backward(race)
+  })
+}
+
+test "ballots without votes are added to both limits of the remainder" with scenarios {
+  (ballots, remainder, is_raised) = each(
+    (500, `"lower":1800,"upper":2100,"over":false`, true),
+    (2200, `"lower":2200,"upper":3000,"over":true`, false),
+  )
+  with_race(countdown([turnout(ballots)]), () => {
+    expect field("allowance").contains(`"remaining":[{"precinct":"East",` + remainder + "}]")
+    expect field("allowance").contains("raised_for") == is_raised
+    expect allowed() == "3000, margin 0"
+  })
+}
+
+test "with no expected total, ballots without votes are the whole remainder" with scenarios {
+  (ballots, outcome) = each((199, a_wins), (200, no_call))
+  with_race(Race { others: `"East": {}`, upper: 0, reports: [turnout(ballots)] }, () => {
+    limits = "\"lower\":{ballots},\"upper\":{ballots}"
+    expect field("allowance")
+      == "\{\"estimate\":\{{limits}},\"outstanding\":{ballots},\"margin\":0,"
+        + "\"remaining\":[\{\"precinct\":\"East\",{limits},\"over\":false}]}"
+    expect calls() == outcome
+  })
+}
+
+test "the holds still go by all of a report's ballots, with votes or without" with scenarios {
+  (race, hold) = each(
+    (countdown([turnout(3001)]), "Precinct East has 3,001 ballots and 3,000 registered voters."),
+    (
+      Race { ..countdown([turnout(2101)]), others: `"East": {}` },
+      "Precinct East has 2,101 ballots, above the 2,100 expected, and isn't final.",
+    ),
+    (
+      Race { others: east(3000), lower: 1501, upper: 1501, reports: [turnout(2000)] },
+      "The count and the lower estimates come to 4,501 ballots, "
+        + "but the contest has 4,500 registered voters.",
+    ),
+    (
+      Race { others: east(3000) + `, "Pine": {}`, upper: 0, reports: [turnout(2000)] },
+      "Precinct Pine hasn't reported, but no ballots are said to be outstanding.",
+    ),
+  )
+  with_race(race, () => {
+    expect field("holds") == json.encode([hold])
+    expect (field("ballots"), field("precincts_reporting")) == ("1000", "2")
+  })
+}
