@@ -88,10 +88,10 @@ spec fn missing_voters(received: Returns) -> Int {
   })
 }
 
-// No call is made that could be overturned by the unfinished precincts reaching their expected
-// upper limits, together with the methods' upper estimates. The returns may have had any
-// corrections.
-pub proof fn no_label_is_overturned_by_expected_ballots(
+// No call is made that could be overturned by the votes that are still to come: those on the
+// ballots that were reported without any, on the rest of each unfinished precinct's, and on the
+// methods' upper estimates, all together. The returns may have had any corrections.
+pub proof fn no_label_is_overturned_by_votes_to_come(
   received: Returns,
   margins: Margins,
   ending: Ending,
@@ -101,7 +101,7 @@ pub proof fn no_label_is_overturned_by_expected_ballots(
 ) {
   spec said = assess(received, margins)
   spec margin = safety_margin(received, margins)
-  spec added = ending.ballots - received.exact_ballots()
+  spec added = ending.ballots - ballots_with_votes_in(received)
 
   require assess(received, margins) returns _
   require can_add(received, said, ending, added), could_place(ending, rank, margin, place)
@@ -115,17 +115,44 @@ pub proof fn no_label_is_overturned_by_expected_ballots(
   no_label_is_overturned(received, margins, ending, rank, place, error)
 }
 
+// A precinct's votes are in once it has reported any, or has said that it's finished.
+spec fn has_votes_in(received: Returns, precinct: Str) -> Bool {
+  received.report(precinct) is :current(_, report)
+    and (report.final or any _, votes in report.votes { votes > 0 })
+}
+
+spec fn reported_ballots(received: Returns, precinct: Str) -> Int {
+  if received.report(precinct) is :current(_, report) { report.ballots } else { 0 }
+}
+
+spec fn ballots_with_votes_in(received: Returns) -> Int {
+  received.contest.precincts.keys()
+    .sum(name => if has_votes_in(received, name) { reported_ballots(received, name) } else { 0 })
+}
+
 spec fn ballots_to_come(received: Returns) -> Int {
   by_method = received.contest.methods.sum(
     method => if received.estimate(method) is :current(_, each) { each.upper } else { 0 }
   )
-  by_method + received.contest.precincts.keys().sum(name => short_of_expected(received, name))
+  by_method + received.contest.precincts.keys().sum(name => to_come_from(received, name))
 }
 
-spec fn short_of_expected(received: Returns, precinct: Str) -> Int {
-  :current(_, total) = received.expected(precinct) else return 0
-  :current(_, report) = received.report(precinct) else return total.upper
-  if report.final { 0 } else { max(total.upper - report.ballots, 0) }
+spec fn to_come_from(received: Returns, precinct: Str) -> Int {
+  most = most_ballots(received, precinct)
+  if has_votes_in(received, precinct) { most - reported_ballots(received, precinct) } else { most }
+}
+
+// The most ballots that a precinct's report is expected to end with. Once it has passed its
+// expected total, any of its voters may have voted.
+spec fn most_ballots(received: Returns, precinct: Str) -> Int {
+  reported = reported_ballots(received, precinct)
+  if received.report(precinct) is :current(_, report) and report.final { return reported }
+  :current(_, total) = received.expected(precinct) else return reported
+  if reported <= total.upper { total.upper } else { max(reported, voters_in(received, precinct)) }
+}
+
+spec fn voters_in(received: Returns, precinct: Str) -> Int {
+  received.contest.precincts.get(precinct)?.registered else 0
 }
 
 // A candidate finishes within the places and the votes that are shown for them.
