@@ -16,6 +16,7 @@
    advancing, for being eliminated and for a contest's status.
 2. A possible tie at the deciding place stays undecided.
 3. Totals are exact. A precinct counts once, by its latest report, in whatever order reports arrive.
+   The ballots of a turnout-only report are outstanding, and not counted.
 4. Nothing is called in a contest whose returns contradict themselves, or that lacks an estimate.
 5. No call is made within the newsroom's safety margins.
 6. Nobody is called if the voters of the empty precincts, at the newsroom's turnout, could overturn
@@ -25,17 +26,18 @@
 8. The order of the feed's lines makes no difference to the answer.
 9. A winner is named as soon as those rules allow.
 10. Every undecided candidate comes with a reason.
-11. Nobody is called if it could be overturned by the unfinished precincts reaching their expected
-    upper limits, together with the methods' upper estimates. That's so after any correction.
-12. A feed with no expected total, final report or finished line is answered from its estimates and the
-    floor alone, just as it was before there were such things, but for the sorting of holds below.
+11. Nobody is called if it could be overturned by the ballots reported without votes, the unfinished
+    precincts reaching their expected upper limits and the methods' upper estimates, all together.
+    That's so after any correction.
+12. A feed with no expected total, final report, finished line or turnout-only report is answered from
+    its estimates and the floor alone.
 13. A precinct that's marked finished gets the same answer as if that report had been sent as final.
-14. A feed with no finished line gets the answer that it did before there was such a line, but for the
-    sorting of holds below.
 
 ## Other rules
 - A correction replaces the earlier report outright, and doesn't hold the contest. If it leaves the
-  precinct with no ballots and isn't final, the floor covers it, as it does one that hasn't reported.
+  precinct with no votes and isn't final, the floor covers it, as it does one that hasn't reported.
+- Any vote in a report keeps it from being turnout only, even one for a name that isn't a candidate.
+  A held contest's count of ballots leaves out the turnout-only ones too.
 - A finished line makes the precinct's report of that revision final while it's the current one, and
   leaves its figures and its revision. It does nothing to any other report, and settles no dispute.
 - Reports are compared as they were sent, so a repeat of one that's marked finished isn't a dispute.

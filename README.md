@@ -55,8 +55,8 @@ decimal places, and the ballots or votes that they come to are rounded up.
 | `lead_votes`, `lead_percent` | The larger is the margin. Even at worst, the gap to a rival has to exceed it, and a total that's off by that much has to stay on its side of the threshold. The percentage is of the most ballots that the contest could end with |
 | `turnout_percent` | The highest turnout to allow for in empty precincts |
 
-A precinct is *empty* while it has `registered` above 0, and either no report or a current report of 0
-ballots that isn't final. The *floor* is `turnout_percent` of the sum of the empty precincts'
+A precinct is *empty* while it has `registered` above 0, no ballots counted and no final report. A report
+that's [turnout only](#turnout-before-votes) leaves it empty. The *floor* is `turnout_percent` of the sum of the empty precincts'
 registered voters. Calls allow for the floor, or for the upper estimates and remainders with both
 extras, whichever is larger. What's shown as outstanding has neither the floor nor the extras. When the
 floor is strictly larger, the text says why:
@@ -94,15 +94,16 @@ A precinct's *expected total* is all the ballots that its report will end with, 
 Give it once, and the reports count it down. Its revisions are separate from theirs. A report has
 `"final": true` when the precinct has finished counting, and a higher revision can reopen it.
 
-| The precinct's count, which is 0 with no report | Its *remainder* |
+| The count of ballots in its report, or 0 with none | A precinct's *remainder* |
 |-|-|
 | is final | Nothing, even above the upper limit |
 | is at or below the upper limit | Each limit less the count, and never below 0. Registration doesn't cut it |
 | is above it, so the precinct is *over* | From 0 to its registered voters less the count |
 
-The remainders are added to the methods' estimates, and that sum is shown as outstanding. Every method
-still needs an estimate, and nothing cuts it. So **it need only cover the ballots that no expected total
-includes,** such as late mail, and it can be zero.
+A remainder also has any ballots that are [turnout only](#turnout-before-votes). The remainders are added
+to the methods' estimates, and that sum is shown as outstanding. Every method still needs an estimate,
+and nothing cuts it. So **it need only cover the ballots that no report or expected total includes,**
+such as late mail, and it can be zero.
 
 [demo/night.jsonl](demo/night.jsonl) is a night that's run this way. The desk sends the first three
 lines before the polls close, and retypes nothing:
@@ -145,6 +146,15 @@ A report with a higher revision reopens the precinct. The line does nothing to a
 revision, isn't an error if there's none of its own, and doesn't settle a dispute. Like any line, it
 counts wherever it comes in the feed, even before its report.
 
+### Turnout before votes
+A current report is *turnout only* if it isn't final, and has ballots but no vote for anyone. Its ballots
+are left out of the ballots counted, and are added to both limits of the precinct's remainder. With no
+expected total, they're its whole remainder, and it isn't over. So if East expects 1,800 to 2,100, and
+reports 2,000 ballots with no votes, it has 2,000 to 2,100 still to count.
+
+The precinct counts as reporting, and the holds go by all of the report's ballots, as does being over.
+Once the report is final or marked finished, its ballots are counted as blanks.
+
 ## The library
 In your own project, run `stet add DIR newsroom/callrace`, where DIR is this folder, and write
 `import newsroom/callrace`. [callrace.stet](callrace.stet) lists what it offers.
@@ -169,8 +179,9 @@ A tie may go either way, and so may a gap to a rival or to the threshold that's 
 - No label can be overturned by either of these alone. That's so for the labels after any correction
   too. **But the two together can overturn one.**
   - The voters of the empty precincts, at the newsroom's turnout, whatever the estimates say.
-  - The methods' upper estimates, plus the ballots that would bring the unfinished precincts to their
-    expected upper limits. A precinct with no expected total adds nothing to this.
+  - The methods' upper estimates, plus the ballots that were reported without votes, plus those that
+    would bring the unfinished precincts to their expected upper limits, or to their registered voters
+    if they're over.
 - Unless the contest is held, a candidate who isn't named a winner misses the seat in some ending.
 - No ending overturns a status. If it's `won`, today's leaders take the seats and nobody advances. If
   it's `field_set`, someone advances and every label stands. If it's `runoff_certain`, a seat is left
@@ -180,7 +191,7 @@ A tie may go either way, and so may a gap to a rival or to the threshold that's 
 **The figures behind them** (src/assessment.stet, src/returns.stet, src/holds.stet, src/desk.stet,
 src/arrival.stet)
 - Every candidate is listed once. Their votes, and the count of ballots, are the exact sums of the
-  current reports of the contest's precincts.
+  current reports of the contest's precincts. The count leaves out ballots that are turnout only.
 - The outstanding ballots are the exact sum of the methods' estimates and the precincts'
   [remainders](#expected-totals).
 - Calls allow for the most outstanding ballots plus both extras, or for the floor if that's larger.
@@ -230,8 +241,6 @@ counts, and so is the command's JSON for generated feeds.
 - Which holds are listed, their order, and the figures in them.
 - That the order of a whole feed makes no difference to the rest of the answer.
 - That the rest of the answer for a finished report is the same as for one that was sent as final.
-- That a feed which doesn't use expected totals, final reports or finished lines gets the answer that
-  it did before they were added, but for the sorting of a report's holds by candidate.
 - The count of precincts reporting, and that candidates with equal votes, and precincts with equal
   upper remainders, keep the setup's order.
 - Reading, wording and writing, the margins' defaults and the exit codes. The ranges of numbers are
@@ -244,6 +253,8 @@ counts, and so is the command's JSON for generated feeds.
   checks that an estimate is high enough, and a low expected total shows only once the count passes it.
   So a call that's made at or near that limit can be taken back. The extra ballots only allow for a
   small error.
+- **Once a report has any vote, ballots whose votes are still to come can't be told from blanks.** A
+  report of 2,000 ballots with one vote is taken as 2,000 counted, and can bring a wrong call.
 - The floor doesn't cover a precinct without `registered`, or one that has counted only some of its
   ballots. Nor does it cover a correction that withdraws only some. If that precinct has no expected
   total, raise the estimates before you send one.

@@ -119,6 +119,10 @@ fn have_the_same_figures(one: Returns, other: Returns, candidate: Str) -> Bool {
   proved require every name: Text { one.expected(name) == other.expected(name) }
   claim result
 
+  prove every name: Text {
+    returns.turnout_only_in(one.report(name)) == returns.turnout_only_in(other.report(name))
+  }
+
   prove one.exact_lower() == other.exact_lower()
   prove one.exact_upper() == other.exact_upper()
   one.votes(candidate) == other.votes(candidate)

@@ -55,10 +55,11 @@ test "an empty precinct delays a call by default, and less at a lower turnout" {
   expect assess(returns, Margins { turnout_percent: 39.81 }).status == :undecided
 }
 
-test "a report of blank ballots isn't empty" {
+test "a report of blank ballots is empty until it's final" {
+  (final, outstanding) = each((false, 500), (true, 100))
   var returns = counted(mayor(), report(550, 350, 0), 100)
-  returns.add_report("South", 2, Report { ..report(0, 0, 0), ballots: 1 })
-  expect assess(returns, Margins {}).allowance?.outstanding == 100
+  returns.add_report("South", 2, Report { ..report(0, 0, 0), ballots: 1, final })
+  expect assess(returns, Margins {}).allowance?.outstanding == outstanding
 }
 
 test "a runoff can be certain before its field is" {
@@ -95,6 +96,12 @@ fn Figures.report(self) -> Report {
   Report { ..report(@ann, @bo, @cy), ballots: @ann + @bo + @cy + @blank }
 }
 
+fn Figures.turnout_only(self) -> Int {
+  if @ann + @bo + @cy == 0 { @blank } else { 0 }
+}
+
+fn Figures.counted(self) -> Int { @report().ballots - @turnout_only() }
+
 test "a single seat is labeled as the model says, whenever the corrected report arrives" (
   first: Figures,
   north: Figures,
@@ -114,11 +121,12 @@ test "a single seat is labeled as the model says, whenever the corrected report 
   returns.add_estimate("in person", 1, Estimate { lower: 0, upper: in_person })
 
   votes: List<Int> = [north.ann + south.ann, north.bo + south.bo, north.cy + south.cy]
-  start = model.Tally { votes, ballots: votes.sum() + north.blank + south.blank }
+  start = model.Tally { votes, ballots: north.counted() + south.counted() }
   turnout_percent = each<Percent>(0, 0.2)
-  voters = (if north.report().ballots == 0 { 1000 } else { 0 })
-    + (if south.report().ballots == 0 { 500 } else { 0 })
-  ends = model.endings(start, max(mail + in_person, at_least(turnout_percent, voters)), 1)
+  voters =
+    (if north.counted() == 0 { 1000 } else { 0 }) + (if south.counted() == 0 { 500 } else { 0 })
+  upper = mail + in_person + north.turnout_only() + south.turnout_only()
+  ends = model.endings(start, max(upper, at_least(turnout_percent, voters)), 1)
   standings = assess(returns, Margins { lead_votes: margin, turnout_percent }).candidates
   for at, name in contest.candidates {
     standing = standings.first_where(each => each.name == name) else panic("everyone is listed")
@@ -176,9 +184,12 @@ fn expect_as_modeled(
   returns.add_estimate("mail", 1, Estimate { lower: upper / 2, upper })
   assessment = assess(returns, margins)
 
-  outstanding = upper + margins.extra_ballots + at_least(margins.extra_percent, upper)
-  margin = max(margins.lead_votes, at_least(margins.lead_percent, ballots + outstanding))
-  ends = model.endings(model.Tally { votes, ballots }, outstanding, rules.votes_per_ballot)
+  turnout_only = if votes.sum() == 0 { ballots } else { 0 }
+  start = model.Tally { votes, ballots: ballots - turnout_only }
+  most = upper + turnout_only
+  outstanding = most + margins.extra_ballots + at_least(margins.extra_percent, most)
+  margin = max(margins.lead_votes, at_least(margins.lead_percent, start.ballots + outstanding))
+  ends = model.endings(start, outstanding, rules.votes_per_ballot)
   var is_any_late = false
   for at, name in contest.candidates {
     standing =
@@ -280,7 +291,7 @@ test "calls allow for the voters of any precincts that have nothing counted" (
 
   (ann, bo) = (wards.sum(ward => Int(ward.votes().0)), wards.sum(ward => Int(ward.votes().1)))
   votes: List<Int> = [north.ann + ann, north.bo + bo, north.cy]
-  ballots = votes.sum() + north.blank
+  ballots = north.counted() + ann + bo
   var names = List<Text>(), voters = 0
   for at, ward in wards {
     if ward.votes() == (0, 0) and ward.registered() is some(registered) and registered > 0 {
@@ -289,12 +300,15 @@ test "calls allow for the voters of any precincts that have nothing counted" (
     }
   }
 
-  outstanding = max(upper + extra_ballots, at_least(turnout_percent, voters))
+  waiting = north.turnout_only()
+  estimate = Outstanding { lower: waiting, upper: upper + waiting }
+  outstanding = max(estimate.upper + extra_ballots, at_least(turnout_percent, voters))
   margin = at_least(margins.lead_percent, ballots + outstanding)
-  estimate = Outstanding { lower: 0, upper }
   empty = EmptyPrecincts { precincts: names, registered: voters }
-  raised_for = if outstanding > upper + extra_ballots { empty } else { none }
-  expect assessment.allowance == Allowance { estimate, outstanding, margin, raised_for }
+  raised_for = if outstanding > estimate.upper + extra_ballots { empty } else { none }
+  remainder = Remainder { precinct: "North", lower: waiting, upper: waiting, over: false }
+  remaining: List<Remainder> = if waiting > 0 { [remainder] } else { [] }
+  expect assessment.allowance == Allowance { estimate, outstanding, margin, remaining, raised_for }
 
   rules = returns.contest.rules()
   ends = model.endings(model.Tally { votes, ballots }, outstanding, 1)
@@ -312,49 +326,60 @@ type Three = Int where 0 <= it <= 3
 // What a small precinct sends. Each list is in the order of its revisions.
 data Countdown { nonvoters: Three?, totals: Totals, counts: Counts }
 
-type Totals = List<(Three, Pair)> where it.size <= 2       // a lower limit, and the room above it
-type Counts = List<(Pair, Pair, Bool)> where it.size <= 2  // Ann's and Bo's votes, and `final`
+type Totals = List<(Three, Pair)> where it.size <= 2  // a lower limit, and the room above it
+type Counts = List<(Pair, Pair, Pair, Bool)> where it.size <= 2  // Ann, Bo, the rest, and `final`
 type Countdowns = List<Countdown> where 1 <= it.size <= 3
 
 // The model of one precinct, from its last revisions.
 data Modeled {
   is_held: Bool,
-  empty_voters: Int,
+  counted: Int = 0,
+  empty_voters: Int = 0,
   lower: Int = 0,
   upper: Int = 0,
   over: Bool = false,
 }
 
 fn Countdown.votes(self) -> (Int, Int) {
-  (ann, bo, _) = @counts.last() else return (0, 0)
+  (ann, bo, _, _) = @counts.last() else return (0, 0)
   (ann, bo)
 }
 
-fn Countdown.registered(self) -> Count? { @votes().0 + @votes().1 + try @nonvoters }
+fn Countdown.ballots(self) -> Int {
+  (ann, bo, rest, _) = @counts.last() else return 0
+  ann + bo + rest
+}
+
+fn Countdown.is_final(self) -> Bool { @counts.last() is some((_, _, _, true)) }
+
+fn Countdown.registered(self) -> Count? { @ballots() + try @nonvoters }
 
 fn Countdown.modeled(self, mail: Int) -> Modeled {
-  count = @votes().0 + @votes().1
-  final = @counts.last() is some((_, _, true))
-  empty_voters = if count == 0 and not final { @registered() else 0 } else { 0 }
-  (lower, room) = @totals.last()
-    else return Modeled { is_held: @counts.is_empty() and mail == 0, empty_voters }
+  rest = @beyond_report(mail)
+  if @is_final() or @votes() != (0, 0) { return Modeled { ..rest, counted: @ballots() } }
+
+  // Nothing is counted, and any ballots are turnout only.
+  Modeled {
+    ..rest,
+    empty_voters: @registered() else 0,
+    lower: rest.lower + @ballots(),
+    upper: rest.upper + @ballots(),
+  }
+}
+
+// The holds, and the ballots that the report doesn't have yet.
+fn Countdown.beyond_report(self, mail: Int) -> Modeled {
+  count = @ballots()
+  (lower, room) = @totals.last() else return Modeled { is_held: @counts.is_empty() and mail == 0 }
 
   is_held = @registered() is some(voters) and lower > voters
-  if final {
-    return Modeled { is_held: is_held or count < lower, empty_voters }
-  }
-
+  if @is_final() { return Modeled { is_held: is_held or count < lower } }
   if count <= lower + room {
-    return Modeled {
-      is_held,
-      empty_voters,
-      lower: max(lower - count, 0),
-      upper: lower + room - count,
-    }
+    return Modeled { is_held, lower: max(lower - count, 0), upper: lower + room - count }
   }
 
-  registered = @registered() else return Modeled { is_held: true, empty_voters }
-  Modeled { is_held, empty_voters, upper: registered - count, over: true }
+  registered = @registered() else return Modeled { is_held: true }
+  Modeled { is_held, upper: registered - count, over: true }
 }
 
 type Line =
@@ -381,8 +406,9 @@ fn with_countdowns(
       lines.push(:expected(name, revision, Estimate { lower, upper: lower + room }))
     }
 
-    for revision, (ann, bo, final) in ward.counts {
-      lines.push(:report(name, revision, Report { ..report(ann, bo, 0), final }))
+    for revision, (ann, bo, rest, final) in ward.counts {
+      figures = Report { ..report(ann, bo, 0), ballots: ann + bo + rest, final }
+      lines.push(:report(name, revision, figures))
     }
   }
 
@@ -419,8 +445,19 @@ test "any night of expected totals and corrections gets the model's answer, in a
   assessment = assess(returns, margins)
   expect assess(with_countdowns(rule.rule(), north, wards, mail, ~seed), margins) == assessment
 
-  modeled = wards.map(ward => ward.modeled(upper))
+  waiting = north.turnout_only()
+  modeled = [
+    Modeled {
+      is_held: false,
+      counted: north.counted(),
+      empty_voters: waiting,
+      lower: waiting,
+      upper: waiting,
+    },
+  ] + wards.map(ward => ward.modeled(upper))
   (ann, bo) = (wards.sum(ward => ward.votes().0), wards.sum(ward => ward.votes().1))
+  ballots = modeled.sum(ward => ward.counted)
+  expect assessment.ballots == ballots
   estimate = Outstanding {
     lower: lower + modeled.sum(ward => ward.lower),
     upper: upper + modeled.sum(ward => ward.upper),
@@ -428,7 +465,8 @@ test "any night of expected totals and corrections gets the model's answer, in a
 
   // All of North's voters have voted.
   is_too_many = wards.all(ward => ward.registered() is not none)
-    and ann + bo + estimate.lower > wards.sum(ward => Int(ward.registered() else 0))
+    and ballots + estimate.lower
+      > north.report().ballots + wards.sum(ward => Int(ward.registered() else 0))
   if is_too_many or modeled.any(ward => ward.is_held) {
     expect assessment.status == :held and assessment.allowance is none
     return
@@ -439,7 +477,7 @@ test "any night of expected totals and corrections gets the model's answer, in a
     for at, ward in modeled {
       if ward.upper != size { continue }
       remaining.push(Remainder {
-        precinct: "Ward {at}",
+        precinct: returns.contest.precincts.keys()[at],
         lower: ward.lower,
         upper: size,
         over: ward.over,
@@ -456,7 +494,6 @@ test "any night of expected totals and corrections gets the model's answer, in a
   expect (allowance.raised_for is not none) == (floor > padded)
 
   votes: List<Int> = [north.ann + ann, north.bo + bo, north.cy]
-  ballots = votes.sum() + north.blank
   margin = at_least(margins.lead_percent, ballots + outstanding)
   rules = returns.contest.rules()
   ends = model.endings(model.Tally { votes, ballots }, outstanding, 1)
@@ -471,7 +508,8 @@ test "any night of expected totals and corrections gets the model's answer, in a
 // What a small precinct sends, and the revisions that the desk marks. Two reports may share one.
 data Phoned { registered: Few?, total: (Pair, Pair)?, reports: Sent, marks: Marks }
 
-type Sent = List<(Pair, Bit, Bit, Bool)> where it.size <= 3  // a revision, two votes and `final`
+// Each is a revision, two votes, the ballots without one, and `final`.
+type Sent = List<(Pair, Bit, Bit, Bit, Bool)> where it.size <= 3
 type Marks = List<Pair> where it.size <= 3
 
 test "any finished lines give the answer of reports that were sent as final, in any order" (
@@ -493,10 +531,10 @@ test "any finished lines give the answer of reports that were sent as final, in 
     }
 
     for sent in ward.reports {
-      (revision, ann, bo, final) = sent
+      (revision, ann, bo, rest, final) = sent
       is_disputed = ward.reports.any(other => other.0 == revision and other != sent)
       is_finished = ward.marks.has(revision) and not is_disputed
-      figures = report(ann, bo, 0)
+      figures = Report { ..report(ann, bo, 0), ballots: ann + bo + rest }
       phoned.push(:report(name, revision, Report { ..figures, final }))
       retyped.push(:report(name, revision, Report { ..figures, final: final or is_finished }))
     }

@@ -1,5 +1,7 @@
 // What has come in for one contest: each precinct's latest report and expected total, the reports
 // that are marked finished, and the latest estimates.
+part lemmas/sums
+
 import ./contest { Contest, Count, Precinct, Total }
 import ./latest { Latest }
 
@@ -33,13 +35,7 @@ pub type Returns {
   estimates: Map<Text, Latest<Estimate>> = Map(),
   expected_totals: Map<Text, Latest<Estimate>> = Map(),
 }
-  // The stored reports add up to what the contest's own precincts do, taken once each.
-  claim every candidate: Text {
-    @reports.values().sum(latest => votes_in(latest, candidate)) == @contest.precincts.keys()
-      .sum(name => votes_in(@reports.get(name) else :missing, candidate))
-  }
-  claim @reports.values().sum(latest => ballots_in(latest))
-    == @contest.precincts.keys().sum(name => ballots_in(@reports.get(name) else :missing))
+  claim every name, _ in @reports { @contest.precincts.has(name) }
 
 pub fn Returns.new(take contest: Contest) -> Returns {
   claim identical(result.contest, old contest)
@@ -224,21 +220,50 @@ fn votes_in(latest: Latest<Report>, candidate: Str) -> Count {
   report.votes.get(candidate) else 0
 }
 
-fn ballots_in(latest: Latest<Report>) -> Count {
-  claim result == if latest is :current(_, report) { report.ballots } else { 0 }
-
-  :current(_, report) = latest else return 0
-  report.ballots
+spec fn ballots_in(latest: Latest<Report>) -> Int {
+  if latest is :current(_, report) { report.ballots } else { 0 }
 }
 
 spec fn is_final(latest: Latest<Report>) -> Bool { latest is :current(_, report) and report.final }
+
+// A report is turnout only if it isn't final, and has ballots but no vote for anyone.
+pub spec fn turnout_only_in(latest: Latest<Report>) -> Int {
+  :current(_, report) = latest else return 0
+  if not report.final and every _, votes in report.votes { votes == 0 } {
+    report.ballots
+  } else {
+    0
+  }
+}
+
+spec fn counted_in(latest: Latest<Report>) -> Int { ballots_in(latest) - turnout_only_in(latest) }
+
+// How far a precinct has got. Its reported ballots are counted unless their votes are still to
+// come.
+data Progress { reported: Count = 0, counted: Count = 0, final: Bool = false }
+
+// This reads a stored report in place, where `report` would copy its votes.
+fn Returns.progress(self, precinct: Str, stored: Latest<Report>) -> Progress {
+  proved require identical(stored, @sent_report(precinct))
+
+  spec latest = @report(precinct)
+  claim result.reported == ballots_in(latest) and result.counted == counted_in(latest)
+  claim result.final == is_final(latest)
+
+  :current(revision, report) = stored else return Progress {}
+  final = report.final or @is_marked(precinct, revision)
+  counted = if final or has_a_vote(report) { report.ballots } else { 0 }
+  Progress { reported: report.ballots, counted, final }
+}
+
+fn has_a_vote(report: Report) -> Bool { report.votes.any((_, votes) => votes > 0) }
 
 pub spec fn Returns.exact_votes(self, candidate: Str) -> Int {
   @contest.precincts.keys().sum(name => votes_in(@report(name), candidate))
 }
 
 pub spec fn Returns.exact_ballots(self) -> Int {
-  @contest.precincts.keys().sum(name => ballots_in(@report(name)))
+  @contest.precincts.keys().sum(name => counted_in(@report(name)))
 }
 
 pub fn Returns.votes(self, candidate: Str) -> Total {
@@ -247,15 +272,26 @@ pub fn Returns.votes(self, candidate: Str) -> Total {
   var total = 0
   for _, latest in @reports { total += votes_in(latest, candidate) }
   prove total == @reports.values().sum(latest => votes_in(latest, candidate))
+  prove total == @reports.keys().sum(name => votes_in(@report(name), candidate))
+  proof absent_names_add_nothing(
+    @reports.keys(),
+    @contest.precincts.keys(),
+    name => votes_in(@report(name), candidate),
+  )
   total
 }
 
+// The ballots counted, which leave out those of a report that's turnout only.
 pub fn Returns.ballots(self) -> Total {
   claim result == @exact_ballots()
 
   var total = 0
-  for _, latest in @reports { total += ballots_in(latest) }
-  prove total == @reports.values().sum(latest => ballots_in(latest))
+  for name, latest in @reports { total += @progress(name, latest).counted }
+  proof absent_names_add_nothing(
+    @reports.keys(),
+    @contest.precincts.keys(),
+    name => counted_in(@report(name)),
+  )
   total
 }
 
@@ -275,7 +311,7 @@ spec fn Returns.registered_in(self, precinct: Str) -> Int {
 pub spec fn Returns.exact_empty(self) -> [Text] {
   @contest.precincts.keys().filter(
     name => @registered_in(name) > 0
-      and ballots_in(@report(name)) == 0
+      and counted_in(@report(name)) == 0
       and not is_final(@report(name))
   )
 }
@@ -293,8 +329,8 @@ internal fn Returns.empty_precincts(self) -> EmptyPrecincts {
 
     voters = precinct.registered else 0
     if voters == 0 { continue }
-    if not (@reports.get(name) is some(:current(revision, report))
-        and (report.ballots > 0 or report.final or @is_marked(name, revision))) {
+    if @progress(name, @reports.get(name) else :missing)
+        is Progress { counted: 0, final: false, .. } {
       precincts.push(name)
       registered += voters
     }
@@ -303,8 +339,9 @@ internal fn Returns.empty_precincts(self) -> EmptyPrecincts {
   EmptyPrecincts { precincts, registered }
 }
 
-// What a precinct with an expected total has still to count. It's `over` if its count has passed
-// the upper limit, and then only its registered voters limit the rest.
+// What a precinct has still to count: the rest of any expected total, and the ballots of a report
+// that's turnout only. It's `over` if its report has passed the upper limit, and then only its
+// registered voters limit the rest.
 pub data Remainder { precinct: Text, lower: Count, upper: Count, over: Bool }
 
 spec fn Returns.is_counting_down(self, precinct: Str) -> Bool {
@@ -316,12 +353,20 @@ spec fn Returns.is_over(self, precinct: Str) -> Bool {
 }
 
 spec fn Returns.lower_remainder(self, precinct: Str) -> Int {
+  turnout_only_in(@report(precinct)) + @fewest_unreported(precinct)
+}
+
+spec fn Returns.upper_remainder(self, precinct: Str) -> Int {
+  turnout_only_in(@report(precinct)) + @most_unreported(precinct)
+}
+
+spec fn Returns.fewest_unreported(self, precinct: Str) -> Int {
   :current(_, total) = @expected(precinct) else return 0
   if is_final(@report(precinct)) or @is_over(precinct) { return 0 }
   max(total.lower - ballots_in(@report(precinct)), 0)
 }
 
-spec fn Returns.upper_remainder(self, precinct: Str) -> Int {
+spec fn Returns.most_unreported(self, precinct: Str) -> Int {
   :current(_, total) = @expected(precinct) else return 0
   if is_final(@report(precinct)) { return 0 }
   limit = if @is_over(precinct) { @registered_in(precinct) } else { total.upper }
@@ -341,19 +386,23 @@ spec fn Returns.is_exact(self, shown: Remainder) -> Bool {
 }
 
 // Returns none for a precinct that's over, and has no figure for its registered voters.
-fn remainder(precinct: Str, total: Estimate, count: Count, registered: Count?) -> Remainder? {
-  if count <= total.upper {
-    lower = max(total.lower - count, 0)
-    return Remainder { precinct, lower, upper: total.upper - count, over: false }
+fn remainder(precinct: Str, total: Estimate, progress: Progress, registered: Count?) -> Remainder? {
+  Progress { reported, counted, .. } = progress
+  over = reported > total.upper
+
+  // The limits on what the report will end with. One that's above the registered voters has none
+  // left to come, and holds the contest.
+  (lower, upper) = if over {
+    (reported, max(reported, try registered))
+  } else {
+    (max(reported, total.lower), total.upper)
   }
 
-  // A count above the registered voters has none left to come, and holds the contest.
-  voters = try registered
-  Remainder { precinct, lower: 0, upper: max(voters - count, 0), over: true }
+  Remainder { precinct, lower: lower - counted, upper: upper - counted, over }
 }
 
-// The remainders of the precincts that aren't final, in the order of the setup. Returns none if one
-// of them isn't known.
+// The remainders of the precincts that have one, in the order of the setup. Returns none if one of
+// them isn't known.
 fn Returns.remainders(self) -> List<Remainder>? {
   claim (result is not none)
     == every name, precinct in @contest.precincts { @is_remainder_known(name, precinct) }
@@ -370,16 +419,28 @@ fn Returns.remainders(self) -> List<Remainder>? {
       and found.all(each => @is_exact(each))
   }
 
-  // This spares a contest that has no expected totals a pass over its precincts.
-  if @expected_totals.is_empty() { return [] }
+  // This spares most contests that have no expected totals a pass over their precincts.
+  if @expected_totals.is_empty()
+      and not @reports.any(
+        (_, latest) => latest is :current(_, report)
+          and report.ballots > 0
+          and not has_a_vote(report)
+      ) {
+    return []
+  }
 
   var found = List<Remainder>()
   for name, precinct in @contest.precincts {
-    if @expected(name) is :missing { continue }
-    latest = @report(name)
-    if latest is :current(_, report) and report.final { continue }
-    :current(_, total) = @expected(name) else return none
-    found.push(try remainder(name, total, ballots_in(latest), precinct.registered))
+    progress = @progress(name, @reports.get(name) else :missing)
+    if progress.final { continue }
+    total = match @expected(name) {
+      :current(_, current) => current
+      :disputed(_) => return none
+      :missing if progress.counted == progress.reported => continue
+      :missing => Estimate { lower: progress.reported, upper: progress.reported }
+    }
+
+    found.push(try remainder(name, total, progress, precinct.registered))
   }
 
   found
