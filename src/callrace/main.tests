@@ -690,7 +690,7 @@ const night_feed: Str = embed "../../demo/night.jsonl"
 test "the README's night is called with no estimate retyped" with scenarios {
   (lines, headline, outstanding) = each(
     (3, "not ready to call", "2,720 to 3,250 outstanding. Calls allow for 4,500"),
-    (4, "not ready to call", "1,520 to 2,050 outstanding. Calls allow for 2,050"),
+    (4, "not ready to call", "1,520 to 2,050 outstanding. Calls allow for 2,400"),
     (5, "not ready to call", "620 to 950 outstanding. Calls allow for 950"),
     (6, "won", "20 to 250 outstanding. Calls allow for 250"),
     (7, "won", "20 to 50 outstanding. Calls allow for 50"),
@@ -699,6 +699,8 @@ test "the README's night is called with no estimate retyped" with scenarios {
   scenarios.run(main, autostart: false, files: [("setup", night_setup), ("feed", so_far)], () => {
     expect run_command("setup feed").stdout.lines()[0] == "Mayor: {headline}"
     expect outstanding_line() == outstanding
+    expect field("allowance").contains(`"raised_for":{"precincts":["West"],"registered":1500}`)
+      == (lines == 4)
   })
 }
 
@@ -918,5 +920,55 @@ test "the holds still go by all of a report's ballots, with votes or without" wi
   with_race(race, () => {
     expect field("holds") == json.encode([hold])
     expect (field("ballots"), field("precincts_reporting")) == ("1000", "2")
+  })
+}
+
+// East has 150 more ballots at most, and North has these voters, no report and no expected total.
+fn with_north(registered: Int) -> Race {
+  Race {
+    others: "{east(3000)}, \"North\": \{\"registered\": {registered}}",
+    reports: [expected_line("East", 1, 1800, 2050), even_report(1900)],
+  }
+}
+
+test "calls allow for one precinct's remainder and another's voters together" with scenarios {
+  (registered, allowance, is_raised, outcome) = each(
+    (150, 300, true, no_call),
+    (50, 200, true, no_call),
+    (49, 199, true, a_wins),
+    (1, 151, false, a_wins),
+  )
+  raised_for = ",\"raised_for\":\{\"precincts\":[\"North\"],\"registered\":{registered}}"
+  with_race(with_north(registered), () => {
+    expect field("allowance")
+      == `{"estimate":{"lower":0,"upper":151},`
+        + "\"outstanding\":{allowance},\"margin\":0,"
+        + `"remaining":[{"precinct":"East","lower":0,"upper":150,"over":false}]`
+        + (if is_raised { raised_for } else { "" })
+        + "}"
+    expect calls() == outcome
+  })
+}
+
+test "the floor takes each precinct once, and is rounded up once" with scenarios {
+  (hill, allowance, outcome) = each((46, 199, a_wins), (47, 200, no_call))
+  race = Race {
+    others: east(3000)
+      + `, "North": {"registered": 251}, "Dale": {"registered": 51}, `
+      + "\"Hill\": \{\"registered\": {hill}}",
+    margins: `"turnout_percent": 40`,
+    reports: [
+      expected_line("East", 1, 1800, 1940),
+      even_report(1900),
+      expected_line("North", 1, 0, 120),
+    ],
+  }
+
+  with_race(race, () => {
+    expect outstanding_line() == "0 to 161 outstanding. Calls allow for {allowance}"
+    expect json.parse(field("allowance")).at("raised_for").json()
+      == `{"precincts":["North","Dale","Hill"],"registered":` + "{302 + hill}}"
+    expect calls() == outcome
+    expect_the_same_backward(race)
   })
 }
