@@ -51,9 +51,9 @@ pub proof fn no_label_is_overturned(
   }
 }
 
-// Whatever the desk's estimates say, no call is made that could be overturned by the voters of the
-// unfinished precincts that have nothing in the count, if they turn out as the newsroom says that
-// they may.
+// Whatever the desk's estimates say, no call is made that could be overturned by the ballots that
+// were reported without votes, the rest of the unfinished precincts' ballots, and the voters of
+// those that have no votes in, all together, if they turn out as the newsroom says that they may.
 pub proof fn no_label_is_overturned_by_missing_voters(
   received: Returns,
   margins: Margins,
@@ -64,14 +64,14 @@ pub proof fn no_label_is_overturned_by_missing_voters(
 ) {
   spec said = assess(received, margins)
   spec margin = safety_margin(received, margins)
-  spec added = ending.ballots - received.exact_ballots()
+  spec added = ending.ballots - ballots_with_votes_in(received)
 
   require assess(received, margins) returns _
   require can_add(received, said, ending, added), could_place(ending, rank, margin, place)
   require -margin <= error <= margin
 
   // Part of a voter counts as a whole one.
-  require 10_000 * (added - 1) < missing_voters(received) * margins.turnout_percent.units
+  require 10_000 * (added - 1) < missing_voters(received, margins)
 
   spec label = said.candidates[rank].label
   claim label == :undecided
@@ -80,11 +80,12 @@ pub proof fn no_label_is_overturned_by_missing_voters(
   no_label_is_overturned(received, margins, ending, rank, place, error)
 }
 
-spec fn missing_voters(received: Returns) -> Int {
+// In ten-thousandths of a voter. Each precinct is taken once, since its ballots that are to come
+// were cast by its own voters.
+spec fn missing_voters(received: Returns, margins: Margins) -> Int {
   received.contest.precincts.keys().sum(name => {
-    is_in_count =
-      received.report(name) is :current(_, report) and (report.ballots > 0 or report.final)
-    if is_in_count { 0 } else { received.contest.precincts.get(name)?.registered else 0 }
+    voters = if has_votes_in(received, name) { 0 } else { voters_in(received, name) }
+    max(10_000 * to_come_from(received, name), voters * margins.turnout_percent.units)
   })
 }
 
