@@ -19,10 +19,11 @@
    The ballots of a turnout-only report are outstanding, and not counted.
 4. Nothing is called in a contest whose returns contradict themselves, or that lacks an estimate.
 5. No call is made within the newsroom's safety margins.
-6. Nobody is called if the voters of the empty precincts, at the newsroom's turnout, could overturn
-   the call. A final report ends a precinct's emptiness, and an expected total doesn't.
+6. Nobody is called if it could be overturned by the ballots reported without votes, the other
+   remainders and the empty precincts' voters at the newsroom's turnout, all together, with each
+   precinct taken once. A final report ends a precinct's emptiness, and an expected total doesn't.
 7. Calls allow for the sum of the upper estimates and the upper remainders, with both extras, or for
-   the empty precincts' floor, whichever is larger. They never allow for fewer ballots, or for more.
+   the precincts' floor, whichever is larger. They never allow for fewer ballots, or for more.
 8. The order of the feed's lines makes no difference to the answer.
 9. A winner is named as soon as those rules allow.
 10. Every undecided candidate comes with a reason.

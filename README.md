@@ -56,16 +56,19 @@ decimal places, and the ballots or votes that they come to are rounded up.
 | `turnout_percent` | The highest turnout to allow for in empty precincts |
 
 A precinct is *empty* while it has `registered` above 0, no ballots counted and no final report. A report
-that's [turnout only](#turnout-before-votes) leaves it empty. The *floor* is `turnout_percent` of the sum of the empty precincts'
-registered voters. Calls allow for the floor, or for the upper estimates and remainders with both
+that's [turnout only](#turnout-before-votes) leaves it empty.
+
+The *floor* goes by precinct. Take each one's upper [remainder](#expected-totals), or 0 if it has none. If
+it's empty, take `turnout_percent` of its registered voters instead, where that's larger. The floor is the
+sum, rounded up once. Calls allow for the floor, or for the upper estimates and remainders with both
 extras, whichever is larger. What's shown as outstanding has neither the floor nor the extras. When the
 floor is strictly larger, the text says why:
 
       0 to 1 outstanding. Calls allow for 90,000, and a margin of 0 votes.
       That's raised for 1 precinct with 90,000 registered and no ballots counted.
 
-The `allowance`, in JSON and in the library, then has `raised_for`, with the names of those `precincts`
-in the setup's order, and the sum of their `registered` voters.
+The `allowance`, in JSON and in the library, then has `raised_for`, with the names of all the empty
+`precincts` in the setup's order, and the sum of their `registered` voters.
 
 ### The feed
 Each line is a precinct's whole count so far, an estimate of one method's outstanding ballots, a
@@ -119,14 +122,15 @@ lines before the polls close, and retypes nothing:
 | After line | Outstanding | Calls allow for | A leads by | Mayor |
 |-|-|-|-|-|
 | 3 | 2,720 to 3,250 | 4,500, the floor | 0 | not ready to call |
-| 4 | 1,520 to 2,050 | 2,050 | 200 | not ready to call |
+| 4 | 1,520 to 2,050 | 2,400, the floor | 200 | not ready to call |
 | 5 | 620 to 950 | 950 | 400 | not ready to call |
 | 6 | 20 to 250 | 250 | 400 | won |
 | 7 | 20 to 50 | 50 | 400 | won |
 
 `head -n 4 demo/night.jsonl | tmp/callrace demo/night.json` says where the ballots are:
 
-      1,520 to 2,050 outstanding. Calls allow for 2,050, and a margin of 0 votes.
+      1,520 to 2,050 outstanding. Calls allow for 2,400, and a margin of 0 votes.
+      That's raised for 1 precinct with 1,500 registered and no ballots counted.
       Still to count in 2 precincts: West (900 to 1,100), East (600 to 900).
 
 That's the precincts whose upper remainder is above 0, largest first, with ties in the setup's order.
@@ -176,12 +180,13 @@ A tie may go either way, and so may a gap to a rival or to the threshold that's 
 **The calls** (src/published.stet, src/guarantees.stet)
 - The label beside a name is undecided, or else it's what happens to that candidate in every ending.
   So a possible tie at the deciding place is undecided, and there are never more winners than seats.
-- No label can be overturned by either of these alone. That's so for the labels after any correction
-  too. **But the two together can overturn one.**
-  - The voters of the empty precincts, at the newsroom's turnout, whatever the estimates say.
-  - The methods' upper estimates, plus the ballots that were reported without votes, plus those that
-    would bring the unfinished precincts to their expected upper limits, or to their registered voters
-    if they're over.
+- No label can be overturned by the ballots that were reported without votes, and all those that would
+  bring the unfinished precincts to their expected upper limits (or to their registered voters, if
+  they're over), together with either of these. That's so for the labels after any correction too.
+  **But with both of them, one can be overturned.**
+  - The voters of the empty precincts, at the newsroom's turnout, whatever the estimates say. An empty
+    precinct is taken once, by its voters or its ballots, whichever are more.
+  - The methods' upper estimates.
 - Unless the contest is held, a candidate who isn't named a winner misses the seat in some ending.
 - No ending overturns a status. If it's `won`, today's leaders take the seats and nobody advances. If
   it's `field_set`, someone advances and every label stands. If it's `runoff_certain`, a seat is left
@@ -200,8 +205,8 @@ src/arrival.stet)
   its own figures, and the largest first.
 - Unless the contest is held, `raised_for` is there if and only if the floor is strictly larger. It has
   just the empty precincts, in the setup's order, and the exact sum of their registered voters.
-- The order of a contest's lines makes no difference to its votes, ballots, outstanding ballots or
-  empty precincts.
+- The order of a contest's lines makes no difference to its votes, ballots, outstanding ballots, empty
+  precincts or floor.
 - A contest is held, with everyone undecided, if and only if it has one of the faults that are listed
   under [The feed](#the-feed).
 - An update changes only the precinct or method that it names, in the contest that it names. It's
@@ -211,7 +216,7 @@ src/arrival.stet)
   same figures in either order, and a repeat changes nothing.
 - A finished line makes the report that it names final while that's the current one, even if the line
   came first. It changes no other report. Unless that report is disputed, the votes, ballots,
-  outstanding ballots and empty precincts are the same as if it had been sent as final.
+  outstanding ballots, empty precincts and floor are the same as if it had been sent as final.
 
 **The explanations** (src/obstacles.stet)
 - Unless the contest is held, every undecided candidate has a reason, and nobody else does.
@@ -258,8 +263,8 @@ counts, and so is the command's JSON for generated feeds.
 - The floor doesn't cover a precinct without `registered`, or one that has counted only some of its
   ballots. Nor does it cover a correction that withdraws only some. If that precinct has no expected
   total, raise the estimates before you send one.
-- The floor isn't added to the estimates or the remainders, so the estimates should still include the
-  ballots of any empty precinct that has no expected total.
+- The methods' estimates and the extras aren't added to the floor, so the estimates should still include
+  the unreported ballots of any empty precinct that has no expected total.
 - `final` and a finished line are taken on trust. Only an expected total's lower limit can show that
   one came too soon.
 - A finished line can't be withdrawn. If its revision is too high, it will finish the county's report of

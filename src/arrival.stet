@@ -1,6 +1,6 @@
 // Proves that the order of the feed's lines makes no difference to the figures behind a call, and
 // nor does the way that a report came to be final.
-import ./contest { Contest, Count }
+import ./contest { Contest, Count, Percent }
 import ./latest { Latest }
 import ./returns { Estimate, Report, Returns }
 
@@ -9,15 +9,16 @@ pub data Arrival { name: Text, revision: Count, figures: Figures }
 
 pub type Figures = report(Report) | estimate(Estimate) | expected(Estimate) | finished
 
-// Swapping two lines that come one after the other leaves the same count, outstanding ballots and
-// empty precincts, whatever came before them and whatever comes later. Any order can be reached by
-// such swaps.
+// Swapping two lines that come one after the other leaves the same count, outstanding ballots,
+// empty precincts and floor, whatever came before them and whatever comes later. Any order can be
+// reached by such swaps.
 pub fn a_swap_keeps_the_figures(
   before: Returns,
   a: Arrival,
   b: Arrival,
   later: [Arrival],
   candidate: Str,
+  turnout: Percent,
 ) -> Bool {
   claim result
 
@@ -55,7 +56,7 @@ pub fn a_swap_keeps_the_figures(
     receive(edit other, arrival)
   }
 
-  have_the_same_figures(one, other, candidate)
+  have_the_same_figures(one, other, candidate, turnout)
 }
 
 // Marking a report finished leaves the same figures as sending every copy of it as final, whatever
@@ -67,6 +68,7 @@ pub fn a_mark_is_as_good_as_final(
   revision: Count,
   lines: [Arrival],
   candidate: Str,
+  turnout: Percent,
 ) -> Bool {
   require contest.precincts.has(precinct)
   claim result
@@ -93,7 +95,7 @@ pub fn a_mark_is_as_good_as_final(
   }
 
   marked.report(precinct) == :disputed(revision)
-    or have_the_same_figures(marked, retyped, candidate)
+    or have_the_same_figures(marked, retyped, candidate, turnout)
 }
 
 fn sent_as_final(arrival: Arrival, precinct: Str, revision: Count) -> Arrival {
@@ -112,7 +114,7 @@ spec fn is_retyped(sent: Latest<Report>, retyped: Latest<Report>, revision: Coun
   }
 }
 
-fn have_the_same_figures(one: Returns, other: Returns, candidate: Str) -> Bool {
+fn have_the_same_figures(one: Returns, other: Returns, candidate: Str, turnout: Percent) -> Bool {
   proved require identical(one.contest, other.contest)
   proved require every name: Text { one.report(name) == other.report(name) }
   proved require every name: Text { one.estimate(name) == other.estimate(name) }
@@ -125,10 +127,12 @@ fn have_the_same_figures(one: Returns, other: Returns, candidate: Str) -> Bool {
 
   prove one.exact_lower() == other.exact_lower()
   prove one.exact_upper() == other.exact_upper()
+  prove one.exact_floor(turnout) == other.exact_floor(turnout)
   one.votes(candidate) == other.votes(candidate)
     and one.ballots() == other.ballots()
     and one.outstanding() == other.outstanding()
     and one.empty_precincts() == other.empty_precincts()
+    and one.floor(turnout) == other.floor(turnout)
 }
 
 proof fn equal_reports_stay_equal(

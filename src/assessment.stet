@@ -28,13 +28,13 @@ pub data Assessment {
 // What the labels allow for.
 pub data Allowance {
   estimate: Outstanding,  // the methods' estimates and the precincts' remainders together
-  outstanding: Total,  // the upper estimate with the extras, or the empty precincts' floor if more
+  outstanding: Total,  // the upper estimate with the extras, or the precincts' floor if that's more
   margin: Total,  // the largest gap that's too close to call
 
   // The precincts whose upper remainder is above 0, with the largest first.
   remaining: List<Remainder> = [],
 
-  // These are given only if their floor is above the upper estimate with the extras.
+  // These are given only if the floor is above the upper estimate with the extras.
   raised_for: EmptyPrecincts? = none,
 }
 
@@ -82,7 +82,8 @@ pub fn assess(received: Returns, margins: Margins) -> Assessment {
   claim if result.allowance is some(allowance) { received.lists_remaining(allowance.remaining) }
 
   // The empty precincts are named just when they raise the ballots that are allowed for.
-  spec is_raised = turnout_floor(received, margins) > padded_estimate(received, margins)
+  spec is_raised =
+    received.exact_floor(margins.turnout_percent) > padded_estimate(received, margins)
   claim if result.allowance is some(allowance) {
     if allowance.raised_for is some(named) {
       is_raised
@@ -117,9 +118,10 @@ pub fn assess(received: Returns, margins: Margins) -> Assessment {
 
   estimate = received.outstanding() else panic("an unknown estimate or remainder holds the contest")
   remaining = received.remaining() else panic("an unknown remainder holds the contest")
-  empty = received.empty_precincts()
+  floor =
+    received.floor(margins.turnout_percent) else panic("an unknown remainder holds the contest")
   padded = margins.padded(estimate.upper)
-  outstanding = max(padded, margins.floor(empty.registered))
+  outstanding = max(padded, floor)
   margin = margins.too_close(assessment.ballots + outstanding)
   votes = assessment.candidates.map(standing => standing.votes)
   now = Projection(received.contest.rules(), votes, assessment.ballots, outstanding, margin)
@@ -137,7 +139,7 @@ pub fn assess(received: Returns, margins: Margins) -> Assessment {
 
   // Labeling leaves the names where they were.
   prove assessment.candidates.map(each => each.name) == names
-  raised_for = if outstanding > padded { empty } else { none }
+  raised_for = if outstanding > padded { received.empty_precincts() } else { none }
   assessment.allowance = Allowance { estimate, outstanding, margin, remaining, raised_for }
   assessment.status = status(now, assessment.candidates)
   prove is_read_from(assessment, now, received.contest.rules())
@@ -145,16 +147,12 @@ pub fn assess(received: Returns, margins: Margins) -> Assessment {
 }
 
 pub spec fn most_outstanding(received: Returns, margins: Margins) -> Int {
-  max(padded_estimate(received, margins), turnout_floor(received, margins))
+  max(padded_estimate(received, margins), received.exact_floor(margins.turnout_percent))
 }
 
 spec fn padded_estimate(received: Returns, margins: Margins) -> Int {
   upper = received.exact_upper()
   upper + margins.extra_ballots + (upper * margins.extra_percent.units).ceil_div(10_000)
-}
-
-spec fn turnout_floor(received: Returns, margins: Margins) -> Int {
-  (received.exact_empty_voters() * margins.turnout_percent.units).ceil_div(10_000)
 }
 
 pub spec fn safety_margin(received: Returns, margins: Margins) -> Int {

@@ -123,10 +123,12 @@ test "a single seat is labeled as the model says, whenever the corrected report 
   votes: List<Int> = [north.ann + south.ann, north.bo + south.bo, north.cy + south.cy]
   start = model.Tally { votes, ballots: north.counted() + south.counted() }
   turnout_percent = each<Percent>(0, 0.2)
-  voters =
-    (if north.counted() == 0 { 1000 } else { 0 }) + (if south.counted() == 0 { 500 } else { 0 })
+  floor = modeled_floor(turnout_percent, [
+    (north.turnout_only(), if north.counted() == 0 { 1000 } else { 0 }),
+    (south.turnout_only(), if south.counted() == 0 { 500 } else { 0 }),
+  ])
   upper = mail + in_person + north.turnout_only() + south.turnout_only()
-  ends = model.endings(start, max(upper, at_least(turnout_percent, voters)), 1)
+  ends = model.endings(start, max(upper, floor), 1)
   standings = assess(returns, Margins { lead_votes: margin, turnout_percent }).candidates
   for at, name in contest.candidates {
     standing = standings.first_where(each => each.name == name) else panic("everyone is listed")
@@ -160,6 +162,16 @@ fn at_least(percent: Percent, whole: Int) -> Int {
   var part = 0
   while part * 10_000 < whole * percent.units { part += 1 }
   part
+}
+
+// Each precinct is its upper remainder, and its registered voters if it's empty.
+fn modeled_floor(turnout: Percent, precincts: [(Int, Int)]) -> Int {
+  var ballots = 0, voters = 0
+  for (upper, empty_voters) in precincts {
+    if at_least(turnout, empty_voters) > upper { voters += empty_voters } else { ballots += upper }
+  }
+
+  ballots + at_least(turnout, voters)
 }
 
 // The model works from the drawn figures alone, in the order of the setup.
@@ -302,7 +314,7 @@ test "calls allow for the voters of any precincts that have nothing counted" (
 
   waiting = north.turnout_only()
   estimate = Outstanding { lower: waiting, upper: upper + waiting }
-  outstanding = max(estimate.upper + extra_ballots, at_least(turnout_percent, voters))
+  outstanding = max(estimate.upper + extra_ballots, waiting + at_least(turnout_percent, voters))
   margin = at_least(margins.lead_percent, ballots + outstanding)
   empty = EmptyPrecincts { precincts: names, registered: voters }
   raised_for = if outstanding > estimate.upper + extra_ballots { empty } else { none }
@@ -486,7 +498,8 @@ test "any night of expected totals and corrections gets the model's answer, in a
   }
 
   padded = estimate.upper + at_least(margins.extra_percent, estimate.upper)
-  floor = at_least(margins.turnout_percent, modeled.sum(ward => ward.empty_voters))
+  floor =
+    modeled_floor(margins.turnout_percent, modeled.map(ward => (ward.upper, ward.empty_voters)))
   outstanding = max(padded, floor)
   allowance = assessment.allowance else panic("the contest isn't held")
   expect (allowance.estimate, allowance.outstanding) == (estimate, outstanding)

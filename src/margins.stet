@@ -24,13 +24,6 @@ internal fn Margins.padded(self, upper: Total) -> Total {
   upper + @extra_ballots + share(@extra_percent, upper)
 }
 
-// The ballots that a call has to allow for on account of the empty precincts' registered voters.
-internal fn Margins.floor(self, registered: Total) -> Total {
-  claim @covers_turnout(registered, result) and not @covers_turnout(registered, result - 1)
-
-  share(@turnout_percent, registered)
-}
-
 // The largest gap, in votes, that's still too close to call.
 internal fn Margins.too_close(self, most_ballots: Total) -> Total {
   claim @is_wide_enough(most_ballots, result) and not @is_wide_enough(most_ballots, result - 1)
@@ -40,10 +33,6 @@ internal fn Margins.too_close(self, most_ballots: Total) -> Total {
 
 spec fn Margins.is_enough_padding(self, upper: Int, padded: Int) -> Bool {
   10_000 * (padded - upper - @extra_ballots) >= upper * @extra_percent.units
-}
-
-spec fn Margins.covers_turnout(self, registered: Int, ballots: Int) -> Bool {
-  10_000 * ballots >= registered * @turnout_percent.units
 }
 
 spec fn Margins.is_wide_enough(self, most_ballots: Int, margin: Int) -> Bool {
@@ -56,8 +45,6 @@ fn share(percent: Percent, whole: Total) -> Total {
 
 expect Margins {}.padded(1000) == 1000
 expect Margins { extra_ballots: 7, extra_percent: 10 }.padded(1001) == 1109
-expect Margins { extra_ballots: 7, extra_percent: 10 }.floor(1001) == 1001
-expect Margins { turnout_percent: 40 }.floor(497) == 199
 expect Margins { lead_votes: 5, lead_percent: 0.5 }.too_close(1000) == 5
 expect Margins { lead_votes: 5, lead_percent: 0.5 }.too_close(1001) == 6
 expect Margins { lead_votes: 9, lead_percent: 0.5 }.too_close(1001) == 9

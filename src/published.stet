@@ -77,6 +77,8 @@ pub proof fn no_label_is_overturned_by_missing_voters(
   claim label == :undecided
     or label == outcome(received.contest.rules(), ending, rank, place, error)
 
+  votes_to_come_are_the_remainders(received)
+  the_floor_covers_missing_voters(received, margins)
   no_label_is_overturned(received, margins, ending, rank, place, error)
 }
 
@@ -113,6 +115,7 @@ pub proof fn no_label_is_overturned_by_votes_to_come(
   claim label == :undecided
     or label == outcome(received.contest.rules(), ending, rank, place, error)
 
+  votes_to_come_are_the_remainders(received)
   no_label_is_overturned(received, margins, ending, rank, place, error)
 }
 

@@ -2,7 +2,7 @@
 // that are marked finished, and the latest estimates.
 part lemmas/sums
 
-import ./contest { Contest, Count, Precinct, Total }
+import ./contest { Contest, Count, Percent, Precinct, Total }
 import ./latest { Latest }
 
 // All that a precinct has counted so far, and not what it has added since its last report.
@@ -308,16 +308,24 @@ spec fn Returns.registered_in(self, precinct: Str) -> Int {
 }
 
 // A disputed precinct is empty too, since neither of its reports is in the count.
+spec fn Returns.is_empty(self, precinct: Str) -> Bool {
+  @registered_in(precinct) > 0
+    and counted_in(@report(precinct)) == 0
+    and not is_final(@report(precinct))
+}
+
 pub spec fn Returns.exact_empty(self) -> [Text] {
-  @contest.precincts.keys().filter(
-    name => @registered_in(name) > 0
-      and counted_in(@report(name)) == 0
-      and not is_final(@report(name))
-  )
+  @contest.precincts.keys().filter(name => @is_empty(name))
 }
 
 pub spec fn Returns.exact_empty_voters(self) -> Int {
   @exact_empty().sum(name => @registered_in(name))
+}
+
+fn Returns.voters_if_empty(self, name: Str, precinct: Precinct) -> Count {
+  voters = precinct.registered else return 0
+  progress = @progress(name, @reports.get(name) else :missing)
+  if progress.counted == 0 and not progress.final { voters } else { 0 }
 }
 
 internal fn Returns.empty_precincts(self) -> EmptyPrecincts {
@@ -327,10 +335,8 @@ internal fn Returns.empty_precincts(self) -> EmptyPrecincts {
   for name, precinct in @contest.precincts {
     invariant registered == precincts.sum(done => @registered_in(done))
 
-    voters = precinct.registered else 0
-    if voters == 0 { continue }
-    if @progress(name, @reports.get(name) else :missing)
-        is Progress { counted: 0, final: false, .. } {
+    voters = @voters_if_empty(name, precinct)
+    if voters > 0 {
       precincts.push(name)
       registered += voters
     }
@@ -356,7 +362,7 @@ spec fn Returns.lower_remainder(self, precinct: Str) -> Int {
   turnout_only_in(@report(precinct)) + @fewest_unreported(precinct)
 }
 
-spec fn Returns.upper_remainder(self, precinct: Str) -> Int {
+pub spec fn Returns.upper_remainder(self, precinct: Str) -> Int {
   turnout_only_in(@report(precinct)) + @most_unreported(precinct)
 }
 
@@ -385,20 +391,32 @@ spec fn Returns.is_exact(self, shown: Remainder) -> Bool {
     and shown.over == @is_over(shown.precinct)
 }
 
-// Returns none for a precinct that's over, and has no figure for its registered voters.
-fn remainder(precinct: Str, total: Estimate, progress: Progress, registered: Count?) -> Remainder? {
-  Progress { reported, counted, .. } = progress
-  over = reported > total.upper
-
-  // The limits on what the report will end with. One that's above the registered voters has none
-  // left to come, and holds the contest.
-  (lower, upper) = if over {
-    (reported, max(reported, try registered))
-  } else {
-    (max(reported, total.lower), total.upper)
+// Both limits are 0 if the precinct has no remainder. Returns none if it isn't known.
+fn Returns.remainder(self, name: Str, precinct: Precinct) -> Remainder? {
+  proved require @contest.precincts.get(name) == precinct
+  claim (result is not none) == @is_remainder_known(name, precinct)
+  claim if result is some(found) {
+    found.precinct == name
+      and found.lower == @lower_remainder(name)
+      and found.upper == @upper_remainder(name)
+      and (found.upper == 0 or found.over == @is_over(name))
   }
 
-  Remainder { precinct, lower: lower - counted, upper: upper - counted, over }
+  Progress { reported, counted, final } = @progress(name, @reports.get(name) else :missing)
+
+  // The limits on what its report will end with.
+  (lower, upper, over) = match @expected(name) {
+    _ if final => (reported, reported, false)
+    :missing => (reported, reported, false)
+    :disputed(_) => return none
+    :current(_, total) if reported <= total.upper =>
+      (max(reported, total.lower), total.upper, false)
+
+    // A report that's above the registered voters has none left to come, and holds the contest.
+    :current(_, _) => (reported, max(reported, try precinct.registered), true)
+  }
+
+  Remainder { precinct: name, lower: lower - counted, upper: upper - counted, over }
 }
 
 // The remainders of the precincts that have one, in the order of the setup. Returns none if one of
@@ -416,7 +434,7 @@ fn Returns.remainders(self) -> List<Remainder>? {
   claim if result is some(found) {
     found.filter(each => each.upper > 0).map(each => each.precinct)
         == @contest.precincts.keys().filter(name => @upper_remainder(name) > 0)
-      and found.all(each => @is_exact(each))
+      and found.all(each => each.upper == 0 or @is_exact(each))
   }
 
   // This spares most contests that have no expected totals a pass over their precincts.
@@ -431,16 +449,8 @@ fn Returns.remainders(self) -> List<Remainder>? {
 
   var found = List<Remainder>()
   for name, precinct in @contest.precincts {
-    progress = @progress(name, @reports.get(name) else :missing)
-    if progress.final { continue }
-    total = match @expected(name) {
-      :current(_, current) => current
-      :disputed(_) => return none
-      :missing if progress.counted == progress.reported => continue
-      :missing => Estimate { lower: progress.reported, upper: progress.reported }
-    }
-
-    found.push(try remainder(name, total, progress, precinct.registered))
+    remainder = try @remainder(name, precinct)
+    if remainder.lower > 0 or remainder.upper > 0 { found.push(remainder) }
   }
 
   found
@@ -464,6 +474,38 @@ internal fn Returns.remaining(self) -> List<Remainder>? {
   found.retain(each => each.upper > 0)
   found.sort_by(each => -each.upper)
   found
+}
+
+// A precinct's part of the floor, in ten-thousandths of a ballot.
+pub spec fn Returns.floor_in(self, precinct: Str, turnout: Percent) -> Int {
+  remainder = 10_000 * @upper_remainder(precinct)
+  if @is_empty(precinct) {
+    max(remainder, @registered_in(precinct) * turnout.units)
+  } else {
+    remainder
+  }
+}
+
+pub spec fn Returns.exact_floor(self, turnout: Percent) -> Int {
+  @contest.precincts.keys().sum(name => @floor_in(name, turnout)).ceil_div(10_000)
+}
+
+// The ballots that a call has to allow for on account of the precincts alone: each one's upper
+// remainder, or its voters at this turnout if it's empty and they're more. Returns none if a
+// remainder isn't known.
+internal fn Returns.floor(self, turnout: Percent) -> Total? {
+  claim (result is not none)
+    == every name, precinct in @contest.precincts { @is_remainder_known(name, precinct) }
+  claim if result is some(floor) { floor == @exact_floor(turnout) }
+
+  var ten_thousandths: i128 = 0
+  for name, precinct in @contest.precincts {
+    upper = (try @remainder(name, precinct)).upper
+    ten_thousandths += max(10_000 * upper, @voters_if_empty(name, precinct) * turnout.units)
+  }
+
+  prove ten_thousandths == @contest.precincts.keys().sum(name => @floor_in(name, turnout))
+  Int(ten_thousandths.div_round(10_000, :ceiling) else never)
 }
 
 // The fewest and the most ballots still to be counted.

@@ -66,6 +66,12 @@ test "outstanding ballots are unknown while a remainder is" {
   expect returns.outstanding() == Outstanding { lower: 0, upper: 100 }
 }
 
+test "the floor is the empty precincts' voters at the turnout, rounded up" {
+  (registered, turnout, floor) = each<(Count, Percent, Int)>((1001, 100, 1001), (497, 40, 199))
+  precincts = Map<Text, Precinct>.of_pairs([("North", Precinct { registered })])
+  expect Returns(Contest { ..mayor(), precincts }).floor(turnout) == floor
+}
+
 fn as_final(sent: Report) -> Report { Report { ..sent, final: true } }
 
 test "a finished report is final, until a higher revision reopens the precinct" {

@@ -79,3 +79,23 @@ proof fn the_rest_lose(now: Projection, rank: Size) {
   prove now.best_place(rank) > seats
   prove now.fewest_filled() == seats
 }
+
+// The terms in which the harms are stated come to the same as those of the returns.
+proof fn votes_to_come_are_the_remainders(received: Returns) {
+  claim ballots_with_votes_in(received) == received.exact_ballots()
+  claim every name: Text {
+    to_come_from(received, name) == received.upper_remainder(name)
+  }
+
+  claim ballots_to_come(received) == received.exact_upper()
+}
+
+// They differ only for a report with votes and no ballots, which is empty and holds the contest.
+proof fn the_floor_covers_missing_voters(received: Returns, margins: Margins) {
+  spec turnout = margins.turnout_percent
+  claim missing_voters(received, margins) <= 10_000 * received.exact_floor(turnout)
+
+  votes_to_come_are_the_remainders(received)
+  prove missing_voters(received, margins)
+    <= received.contest.precincts.keys().sum(name => received.floor_in(name, turnout))
+}
