@@ -265,6 +265,10 @@ counts, and so is the command's JSON for generated feeds.
   total, raise the estimates before you send one.
 - The methods' estimates and the extras aren't added to the floor, so the estimates should still include
   the unreported ballots of any empty precinct that has no expected total.
+- **A report whose revision is mistyped too high hides the county's later ones, even a final one,** and
+  can leave the wrong candidate elected. The feed can't tell that from a reopened precinct, so nothing
+  warns of it. To recover, send the right figures under a still higher revision, and keep later
+  corrections above that.
 - `final` and a finished line are taken on trust. Only an expected total's lower limit can show that
   one came too soon.
 - A finished line can't be withdrawn. If its revision is too high, it will finish the county's report of

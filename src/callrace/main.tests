@@ -972,3 +972,18 @@ test "the floor takes each precinct once, and is rounded up once" with scenarios
     expect_the_same_backward(race)
   })
 }
+
+test "a revision that's too high hides later ones, until a higher one is sent" with scenarios {
+  mistyped = report_line("East", 11, 1000, 1000)
+  final = marked(report_line("East", 2, 700, 1300))
+  (resent, allowance, outcome) = each<(List<Text>, Str, Str)>(
+    ([], "100, margin 0", a_wins),
+    ([marked(report_line("East", 12, 700, 1300))], "0, margin 0", b_wins),
+  )
+  race = countdown([mistyped, final] + resent)
+  with_race(race, () => {
+    expect allowed() == allowance
+    expect calls() == outcome
+    expect_the_same_backward(race)
+  })
+}
