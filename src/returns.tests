@@ -103,13 +103,13 @@ test "a mark that comes before its report waits for it" {
   expect returns.report("North") == :current(1, as_final(report(3, 2, 1)))
 }
 
-test "a finished report is still compared as it was sent" {
+test "a finished report's copies may differ in final, and in nothing else" {
   var returns = counted(mayor(), report(3, 2, 1), 0)
   returns.mark_finished("North", 1)
-  returns.add_report("North", 1, report(3, 2, 1))
+  returns.add_report("North", 1, each(report(3, 2, 1), as_final(report(3, 2, 1))))
   expect returns.report("North") == :current(1, as_final(report(3, 2, 1)))
 
-  returns.add_report("North", 1, each(report(2, 3, 1), as_final(report(3, 2, 1))))
+  returns.add_report("North", 1, each(report(2, 3, 1), as_final(report(2, 3, 1))))
   returns.mark_finished("North", 1)
   expect returns.report("North") == :disputed(1)
 }

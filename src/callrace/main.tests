@@ -780,7 +780,6 @@ test "a finished precinct is held if it's short of its total, or disputed" with 
       "Precinct East is final with 800 ballots, but at least 1,800 were expected.",
     ),
     ([even_report(1900), report_line("East", 1, 951, 949)], dispute),
-    ([even_report(1900), marked(even_report(1900))], dispute),
   )
   race = countdown(reports + [finished_line("East", 1)])
   with_race(race, () => {
@@ -984,6 +983,37 @@ test "a revision that's too high hides later ones, until a higher one is sent" w
   with_race(race, () => {
     expect allowed() == allowance
     expect calls() == outcome
+    expect_the_same_backward(race)
+  })
+}
+
+test "the county's confirmation of a finished report keeps the call, in any order" with scenarios {
+  var lines: List<Text> = [even_report(1900), marked(even_report(1900))]
+  if each(true, false) { lines.reverse() }
+  lines.insert(each(0..=2), finished_line("East", 1))
+  with_race(countdown(lines), () => {
+    expect run_command("setup feed").stdout.lines() == [
+      "Mayor: won",
+      "  2,900 ballots counted, from 2 of 2 precincts.",
+      "  0 outstanding. Calls allow for 0, and a margin of 0 votes.",
+      "  Candidate  Label       Votes  At most  Place",
+      "  A          elected     1,550    1,550  1",
+      "  B          eliminated  1,350    1,350  2",
+    ]
+  })
+}
+
+test "only its own mark settles a revision's copies, and only as to final" with scenarios {
+  others = each<List<Text>>(
+    [],
+    [finished_line("East", 2)],
+    [finished_line("East", 1), report_line("East", 1, 951, 949)],
+    [finished_line("East", 1), even_report(1901)],
+  )
+  race = countdown([even_report(1900), marked(even_report(1900))] + others)
+  with_race(race, () => {
+    expect field("holds") == `["Precinct East has different reports with revision 1."]`
+    expect (field("ballots"), field("precincts_reporting")) == ("1000", "1")
     expect_the_same_backward(race)
   })
 }
