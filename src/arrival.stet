@@ -60,8 +60,7 @@ pub fn a_swap_keeps_the_figures(
 }
 
 // Marking a report finished leaves the same figures as sending every copy of it as final, whatever
-// else the feed has, unless that report is disputed. The mark comes first here, and swaps can take
-// it anywhere.
+// else the feed has. The mark comes first here, and swaps can take it anywhere.
 pub fn a_mark_is_as_good_as_final(
   contest: Contest,
   precinct: Str,
@@ -94,8 +93,7 @@ pub fn a_mark_is_as_good_as_final(
     receive(edit retyped, sent_as_final(arrival, precinct, revision))
   }
 
-  marked.report(precinct) == :disputed(revision)
-    or have_the_same_figures(marked, retyped, candidate, turnout)
+  have_the_same_figures(marked, retyped, candidate, turnout)
 }
 
 fn sent_as_final(arrival: Arrival, precinct: Str, revision: Count) -> Arrival {

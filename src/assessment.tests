@@ -543,10 +543,8 @@ test "any finished lines give the answer of reports that were sent as final, in 
       retyped.push(total)
     }
 
-    for sent in ward.reports {
-      (revision, ann, bo, rest, final) = sent
-      is_disputed = ward.reports.any(other => other.0 == revision and other != sent)
-      is_finished = ward.marks.has(revision) and not is_disputed
+    for (revision, ann, bo, rest, final) in ward.reports {
+      is_finished = ward.marks.has(revision)
       figures = Report { ..report(ann, bo, 0), ballots: ann + bo + rest }
       phoned.push(:report(name, revision, Report { ..figures, final }))
       retyped.push(:report(name, revision, Report { ..figures, final: final or is_finished }))
