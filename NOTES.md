@@ -1,15 +1,7 @@
 # Notes
 
 ## Open questions
-- Should a finished line that comes before its report count? The ticket says that a line for anything
-  but the current report changes nothing, and rule 8 says that the order of lines makes no difference.
-  Rule 8 is kept, so the line waits, and takes effect if that revision becomes current. The cost is that
-  a line with too high a revision, sent by mistake, finishes the county's report of that revision when
-  it comes.
-- A report is marked finished, and then the county sends it again as final, under the same revision.
-  Should that hold the contest? Rule 13 suggests not. But the two reports differ as they were sent, a
-  finished line doesn't settle a dispute, and by rule 8 it can't matter which came first. So it's held
-  until a higher revision, as it would be without the line.
+None.
 
 ## Rules that must always hold
 1. Nobody is named a winner if the outstanding ballots could still overturn it. The same goes for
@@ -32,7 +24,8 @@
     That's so after any correction.
 12. A feed with no expected total, final report, finished line or turnout-only report is answered from
     its estimates and the floor alone.
-13. A precinct that's marked finished gets the same answer as if that report had been sent as final.
+13. A precinct that's marked finished gets the same answer as if every copy of that revision had been
+    sent as final.
 
 ## Other rules
 - A correction replaces the earlier report outright, and doesn't hold the contest. If it leaves the
@@ -40,8 +33,10 @@
 - Any vote in a report keeps it from being turnout only, even one for a name that isn't a candidate.
   A held contest's count of ballots leaves out the turnout-only ones too.
 - A finished line makes the precinct's report of that revision final while it's the current one, and
-  leaves its figures and its revision. It does nothing to any other report, and settles no dispute.
-- Reports are compared as they were sent, so a repeat of one that's marked finished isn't a dispute.
+  leaves its figures and its revision. It does nothing to any other report. If it comes before its
+  report, it waits for it.
+- Copies of one revision that differ only in `final` agree once that revision is marked finished.
+  Unmarked, they're disputed, and a mark settles no other difference.
 - A finished line can't be withdrawn. Only a report with a higher revision reopens the precinct.
 - A method's estimate stands until the desk replaces it. Reports, expected totals and registration
   never cut it, so a stale one delays a call.

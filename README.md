@@ -81,7 +81,8 @@ The highest `revision` counts, wherever it comes in the feed. Add these two line
 and Hale is elected. A contest is held, with every candidate undecided, while:
 
 - a method has no estimate, or its lower limit is above its upper one
-- two different reports, estimates or expected totals share the highest revision
+- two different reports, estimates or expected totals share the highest revision, unless they're reports
+  that differ only in `final`, and that revision is marked finished
 - a report leaves out a candidate, names an unknown one, has more votes than its ballots can hold, or
   has more ballots than registered voters
 - an expected total's lower limit is above its upper one, or above the precinct's registered voters,
@@ -147,8 +148,11 @@ While that's the precinct's current report, it's final, with the same figures an
 line in place of the night's last, and 20 to 50 are outstanding, on East's 1,900 ballots.
 
 A report with a higher revision reopens the precinct. The line does nothing to a report of any other
-revision, isn't an error if there's none of its own, and doesn't settle a dispute. Like any line, it
-counts wherever it comes in the feed, even before its report.
+revision, and isn't an error if there's none of its own. Like any line, it counts wherever it comes in the
+feed, even before its report.
+
+Copies of the marked revision agree if they differ only in `final`, so the county can confirm a finished
+report by sending it again as final. The line settles no other difference.
 
 ### Turnout before votes
 A current report is *turnout only* if it isn't final, and has ballots but no vote for anyone. Its ballots
@@ -212,11 +216,11 @@ src/arrival.stet)
 - An update changes only the precinct or method that it names, in the contest that it names. It's
   refused if and only if the setup has no such name, and then it changes nothing.
 - A higher revision replaces a report, an estimate or an expected total, a lower one changes nothing,
-  and a different one of the same revision is disputed. Two for the same precinct or method leave the
-  same figures in either order, and a repeat changes nothing.
+  and a different one of the same revision is disputed, but for the finished line below. Two for the
+  same precinct or method leave the same figures in either order, and a repeat changes nothing.
 - A finished line makes the report that it names final while that's the current one, even if the line
-  came first. It changes no other report. Unless that report is disputed, the votes, ballots,
-  outstanding ballots, empty precincts and floor are the same as if it had been sent as final.
+  came first. It changes no other report. The votes, ballots, outstanding ballots, empty precincts and
+  floor are the same as if every copy of that revision had been sent as final.
 
 **The explanations** (src/obstacles.stet)
 - Unless the contest is held, every undecided candidate has a reason, and nobody else does.
@@ -273,7 +277,6 @@ counts, and so is the command's JSON for generated feeds.
   one came too soon.
 - A finished line can't be withdrawn. If its revision is too high, it will finish the county's report of
   that revision when it comes, so check the number.
-- If the county resends a finished report as final, under the same revision, the two are disputed.
 - A precinct where nobody voted stays empty, unless its report is final, or the setup gives it 0
   registered voters, or no figure.
 - The default turnout of 100% delays calls. A newsroom that knows its turnout can lower it.

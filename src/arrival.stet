@@ -1,8 +1,8 @@
 // Proves that the order of the feed's lines makes no difference to the figures behind a call, and
 // nor does the way that a report came to be final.
 import ./contest { Contest, Count, Percent }
-import ./latest { Latest }
 import ./returns { Estimate, Report, Returns }
+import ./sent { Sent }
 
 // The name is a precinct's, or for an estimate a method's.
 pub data Arrival { name: Text, revision: Count, figures: Figures }
@@ -102,14 +102,11 @@ fn sent_as_final(arrival: Arrival, precinct: Str, revision: Count) -> Arrival {
   Arrival { ..arrival, figures: :report(Report { ..report, final: true }) }
 }
 
-// Two reports that differ only in `final` are disputed as they were sent, and agree once retyped.
-spec fn is_retyped(sent: Latest<Report>, retyped: Latest<Report>, revision: Count) -> Bool {
-  match sent {
-    :current(number, report) if number == revision =>
-      identical(retyped, :current(revision, Report { ..report, final: true }))
-    :disputed(number) if number == revision => retyped.revision() == revision
-    else => identical(retyped, sent)
-  }
+// The copies differ only in `final`, and only while that revision is the latest.
+spec fn is_retyped(sent: Sent, retyped: Sent, revision: Count) -> Bool {
+  identical(retyped.as_final, sent.as_final)
+    and retyped.final
+      == if sent.final.revision() == revision { :current(revision, true) } else { sent.final }
 }
 
 fn have_the_same_figures(one: Returns, other: Returns, candidate: Str, turnout: Percent) -> Bool {
@@ -133,12 +130,7 @@ fn have_the_same_figures(one: Returns, other: Returns, candidate: Str, turnout: 
     and one.floor(turnout) == other.floor(turnout)
 }
 
-proof fn equal_reports_stay_equal(
-  one: Latest<Report>,
-  other: Latest<Report>,
-  revision: Count,
-  report: Report,
-) {
+proof fn equal_reports_stay_equal(one: Sent, other: Sent, revision: Count, report: Report) {
   require one == other
   claim one.after(revision, report) == other.after(revision, report)
 }

@@ -4,6 +4,7 @@ part lemmas/sums
 
 import ./contest { Contest, Count, Percent, Precinct, Total }
 import ./latest { Latest }
+import ./sent { Sent }
 
 // All that a precinct has counted so far, and not what it has added since its last report.
 pub data Report {
@@ -30,8 +31,8 @@ Unknown is Shown {
 
 pub type Returns {
   pub readonly contest: Contest,
-  reports: Map<Text, Latest<Report>> = Map(),  // as they were sent, so that a repeat still matches
-  finished: Set<(Text, Count)> = Set(),        // each a precinct, and a revision of its report
+  reports: Map<Text, Sent> = Map(),
+  finished: Set<(Text, Count)> = Set(),  // each a precinct, and a revision of its report
   estimates: Map<Text, Latest<Estimate>> = Map(),
   expected_totals: Map<Text, Latest<Estimate>> = Map(),
 }
@@ -50,25 +51,29 @@ pub fn Returns.new(take contest: Contest) -> Returns {
   Returns { contest }
 }
 
-// The precinct's latest report, which is final if it was sent so or is marked finished.
+// The precinct's latest report. If its revision is marked finished, that's as if every copy of it
+// had been sent as final.
 pub fn Returns.report(self, precinct: Str) -> Latest<Report> {
-  spec sent = @sent_report(precinct)
-  claim if sent is :current(revision, report) and @is_marked(precinct, revision) {
-    identical(result, :current(revision, Report { ..report, final: true }))
+  spec copies = @sent_report(precinct)
+  claim if copies.as_sent().revision() is some(revision) and @is_marked(precinct, revision) {
+    identical(result, copies.as_final)
   } else {
-    identical(result, sent)
+    identical(result, copies.as_sent())
   }
 
-  latest = @reports.get(precinct) else return :missing
-  if latest is :current(revision, report) and @is_marked(precinct, revision) {
-    return :current(revision, Report { ..report, final: true })
-  }
-
-  latest
+  sent = @reports.get(precinct) else return :missing
+  if @is_finished(precinct, sent) { sent.as_final } else { sent.as_sent() }
 }
 
-internal fn Returns.sent_report(self, precinct: Str) -> Latest<Report> {
-  @reports.get(precinct) else :missing
+internal fn Returns.sent_report(self, precinct: Str) -> Sent { @reports.get(precinct) else Sent() }
+
+fn Returns.is_finished(self, precinct: Str, sent: Sent) -> Bool {
+  sent.final.revision() is some(revision) and @is_marked(precinct, revision)
+}
+
+// Whether copies that have the same figures are a report that counts.
+fn Returns.agrees_on_final(self, precinct: Str, sent: Sent) -> Bool {
+  sent.final is :current(_, _) or @is_finished(precinct, sent)
 }
 
 internal fn Returns.is_marked(self, precinct: Str, revision: Count) -> Bool {
@@ -118,8 +123,9 @@ pub fn Returns.add_report(edit self, precinct: Str, revision: Count, take report
   @reports[precinct] = @sent_report(precinct).after(revision, report)
 }
 
-// Makes the precinct's report of this revision final, for as long as it's the current one. The mark
-// is kept even if that report hasn't come yet, since the order of arrival mustn't decide a call.
+// Makes every copy of the precinct's report of this revision final, while that's the latest. The
+// mark is kept even if that report hasn't come yet, since the order of arrival mustn't decide a
+// call.
 pub fn Returns.mark_finished(edit self, precinct: Str, revision: Count) fails Unknown {
   claim fails == not (old @contest).precincts.has(precinct)
   claim if fails { identical(self, old self) }
@@ -130,11 +136,14 @@ pub fn Returns.mark_finished(edit self, precinct: Str, revision: Count) fails Un
     }
   }
 
-  // The report that it names becomes final if it's current, and no other report changes.
+  // The report that it names becomes final if it's the latest, and no other report changes.
   claim every name: Text {
     was = (old self).report(name)
-    if name == precinct and succeeds and was is :current(number, report) and number == revision {
-      identical(@report(name), :current(revision, Report { ..report, final: true }))
+    if name == precinct and succeeds and was.revision() == revision {
+      identical(@report(name), @sent_report(name).as_final)
+        and if was is :current(_, report) {
+          identical(@report(name), :current(revision, Report { ..report, final: true }))
+        }
     } else {
       identical(@report(name), was)
     }
@@ -191,11 +200,7 @@ pub fn Returns.add_expected(edit self, precinct: Str, revision: Count, total: Es
 }
 
 // Two reports from one precinct leave the same figures in either order, and so does a repeat.
-pub proof fn reports_come_in_any_order(
-  start: Latest<Report>,
-  a: (Count, Report),
-  b: (Count, Report),
-) {
+pub proof fn reports_come_in_any_order(start: Sent, a: (Count, Report), b: (Count, Report)) {
   claim start.after(a.0, a.1).after(b.0, b.1) == start.after(b.0, b.1).after(a.0, a.1)
   claim start.after(a.0, a.1).after(a.0, a.1) == start.after(a.0, a.1)
 }
@@ -243,15 +248,16 @@ spec fn counted_in(latest: Latest<Report>) -> Int { ballots_in(latest) - turnout
 data Progress { reported: Count = 0, counted: Count = 0, final: Bool = false }
 
 // This reads a stored report in place, where `report` would copy its votes.
-fn Returns.progress(self, precinct: Str, stored: Latest<Report>) -> Progress {
-  proved require identical(stored, @sent_report(precinct))
+fn Returns.progress(self, precinct: Str, sent: Sent) -> Progress {
+  proved require identical(sent, @sent_report(precinct))
 
   spec latest = @report(precinct)
   claim result.reported == ballots_in(latest) and result.counted == counted_in(latest)
   claim result.final == is_final(latest)
 
-  :current(revision, report) = stored else return Progress {}
-  final = report.final or @is_marked(precinct, revision)
+  :current(_, report) = sent.as_final else return Progress {}
+  if not @agrees_on_final(precinct, sent) { return Progress {} }
+  final = sent.final is :current(_, true) or @is_finished(precinct, sent)
   counted = if final or has_a_vote(report) { report.ballots } else { 0 }
   Progress { reported: report.ballots, counted, final }
 }
@@ -270,8 +276,10 @@ pub fn Returns.votes(self, candidate: Str) -> Total {
   claim result == @exact_votes(candidate)
 
   var total = 0
-  for _, latest in @reports { total += votes_in(latest, candidate) }
-  prove total == @reports.values().sum(latest => votes_in(latest, candidate))
+  for name, sent in @reports {
+    if @agrees_on_final(name, sent) { total += votes_in(sent.as_final, candidate) }
+  }
+
   prove total == @reports.keys().sum(name => votes_in(@report(name), candidate))
   proof absent_names_add_nothing(
     @reports.keys(),
@@ -286,7 +294,7 @@ pub fn Returns.ballots(self) -> Total {
   claim result == @exact_ballots()
 
   var total = 0
-  for name, latest in @reports { total += @progress(name, latest).counted }
+  for name, sent in @reports { total += @progress(name, sent).counted }
   proof absent_names_add_nothing(
     @reports.keys(),
     @contest.precincts.keys(),
@@ -296,7 +304,7 @@ pub fn Returns.ballots(self) -> Total {
 }
 
 pub fn Returns.precincts_reporting(self) -> Size {
-  @reports.count((_, latest) => latest is :current(_, _))
+  @reports.count((name, sent) => sent.as_final is :current(_, _) and @agrees_on_final(name, sent))
 }
 
 // Precincts that have registered voters, no ballots counted and no final report, in the order of
@@ -324,7 +332,7 @@ pub spec fn Returns.exact_empty_voters(self) -> Int {
 
 fn Returns.voters_if_empty(self, name: Str, precinct: Precinct) -> Count {
   voters = precinct.registered else return 0
-  progress = @progress(name, @reports.get(name) else :missing)
+  progress = @progress(name, @reports.get(name) else Sent())
   if progress.counted == 0 and not progress.final { voters } else { 0 }
 }
 
@@ -402,7 +410,7 @@ fn Returns.remainder(self, name: Str, precinct: Precinct) -> Remainder? {
       and (found.upper == 0 or found.over == @is_over(name))
   }
 
-  Progress { reported, counted, final } = @progress(name, @reports.get(name) else :missing)
+  Progress { reported, counted, final } = @progress(name, @reports.get(name) else Sent())
 
   // The limits on what its report will end with.
   (lower, upper, over) = match @expected(name) {
@@ -440,7 +448,7 @@ fn Returns.remainders(self) -> List<Remainder>? {
   // This spares most contests that have no expected totals a pass over their precincts.
   if @expected_totals.is_empty()
       and not @reports.any(
-        (_, latest) => latest is :current(_, report)
+        (_, sent) => sent.as_final is :current(_, report)
           and report.ballots > 0
           and not has_a_vote(report)
       ) {
