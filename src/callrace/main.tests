@@ -1017,3 +1017,51 @@ test "only its own mark settles a revision's copies, and only as to final" with 
     expect_the_same_backward(race)
   })
 }
+
+const too_close = "Is too close to the threshold to be sure of meeting or missing it."
+
+const never_sure =
+  "May still meet the threshold, but even all of the outstanding ballots wouldn't make that sure."
+
+// West is the only precinct, and has these votes on 1,000 ballots. The rule is the default
+// majority.
+fn with_majority(seats: Int, margins: Str, votes: [Int], upper: Int, scene: fn()) {
+  names: List<Text> = ["A", "B", "C", "D"][..votes.size].map(name => "{name}")
+  majority_setup = """
+    \{"margins": \{{margins}}, "contests": \{"Mayor": \{
+      "seats": {seats}, "rule": \{"type": "majority"}, "candidates": {json.encode(names)},
+      "methods": ["mail"], "precincts": \{"West": \{}}}}}
+    """
+  tally = Map.of_pairs(List.filled_by(votes.size, at => (names[at], votes[at])))
+  lines = [
+    `{"type": "estimate", "contest": "Mayor", "method": "mail", "revision": 1, "lower": 0, `
+      + "\"upper\": {upper}}",
+    `{"type": "report", "contest": "Mayor", "precinct": "West", "revision": 1, "ballots": 1000, `
+      + "\"votes\": {json.encode(tally)}}",
+  ]
+  sent = lines.join("\n")
+  scenarios.run(main, autostart: false, files: [("setup", majority_setup), ("feed", sent)], scene)
+}
+
+// The candidate's reasons that are about the threshold, which the text and the JSON both give.
+fn expect_threshold_reason(name: Str, rank: Int, reason: Str) {
+  lines = run_command("setup feed").stdout.lines()
+  expect lines.filter(line => line.starts_with("  - {name}: ") and line.contains("threshold"))
+    == ["  - {name}: {reason}"]
+  reasons = json.parse(field("candidates")).root().item(rank).at("obstacles").json()
+  expect reasons.contains(json.encode(reason)) and reasons.count("threshold") == 1
+}
+
+test "a candidate who's far from the threshold isn't said to be too close to it" with scenarios {
+  with_majority(2, "", [900, 800, 200, 100], 700, () => {
+    expect_threshold_reason("D", 3, never_sure)
+  })
+}
+
+test "a candidate is too close to the threshold only once calls allow for no ballots"
+    with scenarios {
+  (extra, upper, reason) = each((0, 0, too_close), (0, 1, never_sure), (1, 0, never_sure))
+  with_majority(1, "\"lead_votes\": 10, \"extra_ballots\": {extra}", [505, 300, 195], upper, () => {
+    expect_threshold_reason("A", 0, reason)
+  })
+}
