@@ -70,7 +70,11 @@ pub spec fn is_true(obstacle: Obstacle, now: Projection, names: [Text], rank: In
       names.get(across) == rival
         and lead == (now.votes.get(rank) else 0) - (now.votes.get(across) else 0)
     }
-    :threshold_unsure(needed) => is_needed(now, rank, needed)
+    :threshold_unsure(some(needed)) => is_needed(now, rank, needed)
+
+    // With no ballots to come, only the margin lies between winning and missing the threshold.
+    :threshold_unsure(none) =>
+      now.outstanding == 0 and can_win(now, rank) and not secures(now, rank, 0)
     :rival_may_win_outright(rival) => any at, name in names {
       at != rank and name == rival and can_win(now, at)
     }
