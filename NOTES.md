@@ -60,6 +60,9 @@ None.
 - Only listed candidates are rivals. With no more candidates than seats, a plurality elects them all
   as soon as the estimates are in, even with no votes.
 - With no votes at all, an inclusive threshold is met, and any other is missed.
+- If no share of the outstanding ballots would make a candidate sure of the threshold, they're "too close"
+  to it only while calls allow for 0 ballots. Otherwise they "may still meet" it. In the library those are
+  `:threshold_unsure(none)` and `:threshold_never_sure`.
 - A candidate who is sure of either a seat or the runoff, but not of which, is undecided.
 - A candidate who misses the threshold is advancing even if nobody is left to oppose them.
 - A report that contradicts itself still replaces the earlier one, and its votes show in the totals of

@@ -226,8 +226,11 @@ src/arrival.stet)
 - Unless the contest is held, every undecided candidate has a reason, and nobody else does.
 - "Needs 339 of the outstanding ballots" is exact: gaining 339 clears the threshold and the margin in
   every ending, and gaining 338 doesn't. That's 339 of the ballots that calls allow for, which can be
-  more than are shown as outstanding. If the reason is "too close to the threshold", not even all of
-  them would be enough.
+  more than are shown as outstanding.
+- Whoever "may still meet the threshold" wins a seat in some ending. Calls allow for some ballots, and
+  not even all of them would make it sure.
+- "Too close to the threshold" is said only when calls allow for 0 ballots, of a candidate who wins a
+  seat or misses the threshold as the margin goes.
 - "Leads" or "trails" gives the real gap to the rival just across that place, by name. A rival who
   "could still win outright" does in some ending.
 

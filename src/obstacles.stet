@@ -8,7 +8,8 @@ import ./reach { most_reaching }
 
 pub type Obstacle =
   | open_place(OpenPlace)
-  | threshold_unsure(ballots_needed: Total?)  // none if no share of them would make it sure
+  | threshold_unsure(ballots_needed: Total?)  // none if calls allow for no ballots
+  | threshold_never_sure  // It may be met, but no share of the outstanding ballots makes that sure.
   | rival_may_win_outright(rival: Text)
 
 // The candidate could finish on either side of a deciding place. The rival is the nearest one who's
@@ -45,7 +46,10 @@ pub fn find(now: Projection, names: [Text], rank: Size) -> List<Obstacle> {
   }
 
   if now.may_be_elected(rank) and not now.must_have_enough(now.votes[rank]) {
-    obstacles.push(:threshold_unsure(ballots_needed(now, rank)))
+    proof may_be_elected_is_exact(now, rank)
+    needed = ballots_needed(now, rank)
+    is_never_sure = needed is none and now.outstanding > 0
+    obstacles.push(if is_never_sure { :threshold_never_sure } else { :threshold_unsure(needed) })
   }
 
   // The first rival who isn't yet sure of the threshold is the likeliest to shrink the runoff.
@@ -75,6 +79,8 @@ pub spec fn is_true(obstacle: Obstacle, now: Projection, names: [Text], rank: In
     // With no ballots to come, only the margin lies between winning and missing the threshold.
     :threshold_unsure(none) =>
       now.outstanding == 0 and can_win(now, rank) and not secures(now, rank, 0)
+    :threshold_never_sure =>
+      now.outstanding > 0 and can_win(now, rank) and not secures(now, rank, now.outstanding)
     :rival_may_win_outright(rival) => any at, name in names {
       at != rank and name == rival and can_win(now, at)
     }
@@ -198,6 +204,8 @@ Obstacle is Shown {
         "Needs {needed.with_commas()} of the outstanding ballots to be sure of the threshold."
       :threshold_unsure(none) =>
         "Is too close to the threshold to be sure of meeting or missing it."
+      :threshold_never_sure => "May still meet the threshold, "
+        + "but even all of the outstanding ballots wouldn't make that sure."
       :rival_may_win_outright(rival) => "{rival} could still win outright."
     }
   }

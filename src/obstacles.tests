@@ -112,8 +112,12 @@ test "each reason is borne out by a model that casts every possible ballot" {
         match obstacle {
           :open_place(open) =>
             expect open.doubt == modeled_doubt(ends, rank, open.place, now.margin)
-          :threshold_unsure(needed) =>
+          :threshold_unsure(needed) => {
             expect needed.map(ballots => Int(ballots)) == modeled_need(now, ends, rank)
+            expect (needed is none) == (now.outstanding == 0)
+          }
+          :threshold_never_sure =>
+            expect modeled_need(now, ends, rank) is none and now.outstanding > 0
           :rival_may_win_outright(rival) => {
             at = candidates.find(rival) else panic("a rival is a candidate")
             expect at != rank
