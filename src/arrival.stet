@@ -116,18 +116,27 @@ fn have_the_same_figures(one: Returns, other: Returns, candidate: Str, turnout: 
   proved require every name: Text { one.expected(name) == other.expected(name) }
   claim result
 
-  prove every name: Text {
-    returns.turnout_only_in(one.report(name)) == returns.turnout_only_in(other.report(name))
-  }
-
-  prove one.exact_lower() == other.exact_lower()
-  prove one.exact_upper() == other.exact_upper()
-  prove one.exact_floor(turnout) == other.exact_floor(turnout)
+  proof equal_reports_leave_equal_ballots(one, other, turnout)
   one.votes(candidate) == other.votes(candidate)
     and one.ballots() == other.ballots()
     and one.outstanding() == other.outstanding()
     and one.empty_precincts() == other.empty_precincts()
     and one.floor(turnout) == other.floor(turnout)
+}
+
+proof fn equal_reports_leave_equal_ballots(one: Returns, other: Returns, turnout: Percent) {
+  require identical(one.contest, other.contest)
+  require every name: Text { one.report(name) == other.report(name) }
+  require every name: Text { one.estimate(name) == other.estimate(name) }
+  require every name: Text { one.expected(name) == other.expected(name) }
+  claim one.exact_ballots() == other.exact_ballots() and one.exact_empty() == other.exact_empty()
+  claim one.exact_lower() == other.exact_lower() and one.exact_upper() == other.exact_upper()
+  claim one.exact_floor(turnout) == other.exact_floor(turnout)
+
+  // Equal reports may list their votes in different orders. Saying so first keeps the proof quick.
+  prove every name: Text {
+    returns.turnout_only_in(one.report(name)) == returns.turnout_only_in(other.report(name))
+  }
 }
 
 proof fn equal_reports_stay_equal(one: Sent, other: Sent, revision: Count, report: Report) {

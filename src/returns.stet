@@ -117,6 +117,10 @@ pub fn Returns.add_report(edit self, precinct: Str, revision: Count, take report
   claim every candidate: Text {
     @exact_votes(candidate) - votes_in(@report(precinct), candidate)
       == (old self).exact_votes(candidate) - votes_in((old self).report(precinct), candidate)
+  } by {
+    if succeeds {
+      one_report_changes_only_its_own_votes(old self, self, precinct, candidate)
+    }
   }
 
   if not @contest.precincts.has(precinct) { fail Unknown.precinct(precinct) }
@@ -247,8 +251,12 @@ spec fn counted_in(latest: Latest<Report>) -> Int { ballots_in(latest) - turnout
 // come.
 data Progress { reported: Count = 0, counted: Count = 0, final: Bool = false }
 
-// This reads a stored report in place, where `report` would copy its votes.
-fn Returns.progress(self, precinct: Str, sent: Sent) -> Progress {
+// These read the stored report in place, where `report` would copy its votes.
+fn Returns.progress(self, precinct: Str) -> Progress {
+  @progress_in(precinct, @reports.get(precinct) else return Progress {})
+}
+
+fn Returns.progress_in(self, precinct: Str, sent: Sent) -> Progress {
   proved require identical(sent, @sent_report(precinct))
 
   spec latest = @report(precinct)
@@ -258,11 +266,9 @@ fn Returns.progress(self, precinct: Str, sent: Sent) -> Progress {
   :current(_, report) = sent.as_final else return Progress {}
   if not @agrees_on_final(precinct, sent) { return Progress {} }
   final = sent.final is :current(_, true) or @is_finished(precinct, sent)
-  counted = if final or has_a_vote(report) { report.ballots } else { 0 }
+  counted = if final or sent.has_a_vote { report.ballots } else { 0 }
   Progress { reported: report.ballots, counted, final }
 }
-
-fn has_a_vote(report: Report) -> Bool { report.votes.any((_, votes) => votes > 0) }
 
 pub spec fn Returns.exact_votes(self, candidate: Str) -> Int {
   @contest.precincts.keys().sum(name => votes_in(@report(name), candidate))
@@ -294,7 +300,7 @@ pub fn Returns.ballots(self) -> Total {
   claim result == @exact_ballots()
 
   var total = 0
-  for name, sent in @reports { total += @progress(name, sent).counted }
+  for name, sent in @reports { total += @progress_in(name, sent).counted }
   proof absent_names_add_nothing(
     @reports.keys(),
     @contest.precincts.keys(),
@@ -330,10 +336,8 @@ pub spec fn Returns.exact_empty_voters(self) -> Int {
   @exact_empty().sum(name => @registered_in(name))
 }
 
-fn Returns.voters_if_empty(self, name: Str, precinct: Precinct) -> Count {
-  voters = precinct.registered else return 0
-  progress = @progress(name, @reports.get(name) else Sent())
-  if progress.counted == 0 and not progress.final { voters } else { 0 }
+fn Progress.voters_if_empty(self, precinct: Precinct) -> Count {
+  if @counted == 0 and not @final { precinct.registered else 0 } else { 0 }
 }
 
 internal fn Returns.empty_precincts(self) -> EmptyPrecincts {
@@ -343,7 +347,7 @@ internal fn Returns.empty_precincts(self) -> EmptyPrecincts {
   for name, precinct in @contest.precincts {
     invariant registered == precincts.sum(done => @registered_in(done))
 
-    voters = @voters_if_empty(name, precinct)
+    voters = @progress(name).voters_if_empty(precinct)
     if voters > 0 {
       precincts.push(name)
       registered += voters
@@ -399,22 +403,27 @@ spec fn Returns.is_exact(self, shown: Remainder) -> Bool {
     and shown.over == @is_over(shown.precinct)
 }
 
-// Both limits are 0 if the precinct has no remainder. Returns none if it isn't known.
-fn Returns.remainder(self, name: Str, precinct: Precinct) -> Remainder? {
-  proved require @contest.precincts.get(name) == precinct
+// The limits, which are 0 if the precinct has no remainder, and whether it's over. Returns none if
+// they aren't known.
+fn Returns.remainder(
+  self,
+  name: Str,
+  precinct: Precinct,
+  progress: Progress,
+) -> (Count, Count, Bool)? {
+  proved require @contest.precincts.get(name) == precinct and progress == @progress(name)
   claim (result is not none) == @is_remainder_known(name, precinct)
-  claim if result is some(found) {
-    found.precinct == name
-      and found.lower == @lower_remainder(name)
-      and found.upper == @upper_remainder(name)
-      and (found.upper == 0 or found.over == @is_over(name))
+  claim if result is some((lower, upper, over)) {
+    lower == @lower_remainder(name)
+      and upper == @upper_remainder(name)
+      and (upper == 0 or over == @is_over(name))
   }
 
-  Progress { reported, counted, final } = @progress(name, @reports.get(name) else Sent())
+  Progress { reported, counted, final } = progress
+  if final { return (0, 0, false) }
 
   // The limits on what its report will end with.
-  (lower, upper, over) = match @expected(name) {
-    _ if final => (reported, reported, false)
+  (fewest, most, over) = match @expected(name) {
     :missing => (reported, reported, false)
     :disputed(_) => return none
     :current(_, total) if reported <= total.upper =>
@@ -424,7 +433,7 @@ fn Returns.remainder(self, name: Str, precinct: Precinct) -> Remainder? {
     :current(_, _) => (reported, max(reported, try precinct.registered), true)
   }
 
-  Remainder { precinct: name, lower: lower - counted, upper: upper - counted, over }
+  (fewest - counted, most - counted, over)
 }
 
 // The remainders of the precincts that have one, in the order of the setup. Returns none if one of
@@ -450,15 +459,15 @@ fn Returns.remainders(self) -> List<Remainder>? {
       and not @reports.any(
         (_, sent) => sent.as_final is :current(_, report)
           and report.ballots > 0
-          and not has_a_vote(report)
+          and not sent.has_a_vote
       ) {
     return []
   }
 
   var found = List<Remainder>()
   for name, precinct in @contest.precincts {
-    remainder = try @remainder(name, precinct)
-    if remainder.lower > 0 or remainder.upper > 0 { found.push(remainder) }
+    (lower, upper, over) = try @remainder(name, precinct, @progress(name))
+    if lower > 0 or upper > 0 { found.push(Remainder { precinct: name, lower, upper, over }) }
   }
 
   found
@@ -508,8 +517,9 @@ internal fn Returns.floor(self, turnout: Percent) -> Total? {
 
   var ten_thousandths: i128 = 0
   for name, precinct in @contest.precincts {
-    upper = (try @remainder(name, precinct)).upper
-    ten_thousandths += max(10_000 * upper, @voters_if_empty(name, precinct) * turnout.units)
+    progress = @progress(name)
+    (_, upper, _) = try @remainder(name, precinct, progress)
+    ten_thousandths += max(10_000 * upper, progress.voters_if_empty(precinct) * turnout.units)
   }
 
   prove ten_thousandths == @contest.precincts.keys().sum(name => @floor_in(name, turnout))

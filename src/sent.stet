@@ -8,7 +8,9 @@ import ./returns { Report }
 pub type Sent {
   pub readonly as_final: Latest<Report> = :missing,  // as if every copy had been sent as final
   pub readonly final: Latest<Bool> = :missing,
+  pub readonly has_a_vote: Bool = false,  // kept so that an assessment needn't search the votes
 }
+  claim @has_a_vote == gives_a_vote(@as_final)
   claim @as_final.revision() == @final.revision()
   claim if @as_final is :current(_, report) { report.final }
 
@@ -24,8 +26,11 @@ pub fn Sent.after(self, revision: Count, take report: Report) -> Sent {
   claim identical(result.as_sent(), @as_sent().after(revision, old report))
   claim identical(result.as_final, @as_final.after(revision, Report { ..old report, final: true }))
 
-  Sent {
-    final: @final.after(revision, report.final),
-    as_final: @as_final.after(revision, Report { ..report, final: true }),
-  }
+  final = @final.after(revision, report.final)
+  as_final = @as_final.after(revision, Report { ..report, final: true })
+  Sent { has_a_vote: gives_a_vote(as_final), as_final, final }
+}
+
+fn gives_a_vote(latest: Latest<Report>) -> Bool {
+  latest is :current(_, report) and report.votes.any((_, votes) => votes > 0)
 }
