@@ -257,8 +257,9 @@ counts, and so is the command's JSON for generated feeds.
   upper remainders, keep the setup's order.
 - Reading, wording and writing, the margins' defaults and the exit codes. The ranges of numbers are
   checked as they're read. test/large.py runs 200,000 precincts with a correction for each, as many
-  with all but one empty, as many with expected totals, as many marked finished, and a ballot of 2,000
-  candidates. test/as_a_dependency.py adds the library to another project, and calls it there.
+  with all but one empty, as many with expected totals, as many marked finished, as many with their
+  turnout first, and a ballot of 2,000 candidates. test/as_a_dependency.py adds the library to another
+  project, and calls it there.
 
 ## Limits
 - **Beyond the floor, every call rests on the upper estimates and the expected upper limits.** Nothing

@@ -105,12 +105,29 @@ fn a_finished_precinct() {
   })) catch callrace.Unknown(unknown) { Console.print("{unknown}") }
 }
 
+fn a_turnout_without_votes() {
+  var mayor = Returns(Contest {
+    seats: 1,
+    rule: :majority(callrace.Majority {}),
+    candidates: ["Ann", "Bo"],
+    methods: ["mail"],
+    precincts: Map.of_pairs([("East", Precinct {})]),
+  })
+
+  mayor.add_estimate("mail", 1, Estimate { lower: 0, upper: 0 })
+  mayor.add_report("East", 1, Report { ballots: 9, votes: Map.of_pairs([("Ann", 0), ("Bo", 0)]) })
+  for obstacle in callrace.assess(mayor, Margins { lead_votes: 5 }).candidates[0].obstacles {
+    if obstacle is :threshold_never_sure { Console.print("{mayor.ballots()}: {obstacle}") }
+  }
+}
+
 fn main() {
   one_contest()
   an_election()
   an_empty_precinct()
   a_countdown()
   a_finished_precinct()
+  a_turnout_without_votes()
 }
 """
 
@@ -124,6 +141,7 @@ East: 70 to 90, false
 70: Precinct East is final with 60 ballots, but at least 70 were expected.
 1: true
 the contest has no precinct "Est"
+0: May still meet the threshold, but even all of the outstanding ballots wouldn't make that sure.
 """
 
 with tempfile.TemporaryDirectory() as project:

@@ -95,6 +95,23 @@ def test_a_nation_is_finished_by_phone():
         {"precinct": "p7", "lower": 0, "upper": 300, "over": False}]
 
 
+def test_a_nation_of_the_largest_precincts_posts_its_turnout_first():
+    most = 10_000_000_000
+    precincts = [f"p{n}" for n in range(200_000)]
+    lines = [report(name, 1, most - 1, {"a": 0, "b": 0}) for name in precincts]
+    # Every other precinct is marked finished, and then confirmed as final.
+    lines += [finished(name, 1) for name in precincts[::2]]
+    lines += [line | {"final": True} for line in lines[:200_000:2]]
+    result = assess(contest(["a", "b"], precincts, registered=most), lines, upper=0)
+    half = 100_000 * (most - 1)
+    assert (result["ballots"], result["precincts_reporting"]) == (half, 200_000)
+    assert result["allowance"] == {
+        "estimate": {"lower": half, "upper": half}, "outstanding": 100_000 * most, "margin": 0,
+        "remaining": [{"precinct": name, "lower": most - 1, "upper": most - 1, "over": False}
+                      for name in precincts[1::2]],
+        "raised_for": {"precincts": precincts[1::2], "registered": 100_000 * most}}
+
+
 def test_a_very_long_ballot_is_explained():
     votes = {f"c{n}": n for n in range(2000)}
     race = contest(list(votes), ["p"], seats=100, rule="majority")
@@ -120,5 +137,6 @@ with tempfile.TemporaryDirectory() as folder:
     test_a_nation_of_the_largest_precincts_counts_down()
     test_a_lopsided_race_is_called_with_nothing_retyped()
     test_a_nation_is_finished_by_phone()
+    test_a_nation_of_the_largest_precincts_posts_its_turnout_first()
     test_a_very_long_ballot_is_explained()
     test_the_largest_counts_are_exact()
