@@ -95,7 +95,6 @@ proof fn the_floor_covers_missing_voters(received: Returns, margins: Margins) {
   spec turnout = margins.turnout_percent
   claim missing_voters(received, margins) <= 10_000 * received.exact_floor(turnout)
 
-  votes_to_come_are_the_remainders(received)
   prove missing_voters(received, margins)
     <= received.contest.precincts.keys().sum(name => received.floor_in(name, turnout))
 }
