@@ -416,7 +416,7 @@ fn Returns.remainder(
   claim if result is some((lower, upper, over)) {
     lower == @lower_remainder(name)
       and upper == @upper_remainder(name)
-      and (upper == 0 or over == @is_over(name))
+      and (progress.final or over == @is_over(name))
   }
 
   Progress { reported, counted, final } = progress
@@ -451,7 +451,7 @@ fn Returns.remainders(self) -> List<Remainder>? {
   claim if result is some(found) {
     found.filter(each => each.upper > 0).map(each => each.precinct)
         == @contest.precincts.keys().filter(name => @upper_remainder(name) > 0)
-      and found.all(each => each.upper == 0 or @is_exact(each))
+      and found.all(each => @is_exact(each))
   }
 
   // This spares most contests that have no expected totals a pass over their precincts.
