@@ -268,9 +268,9 @@ counts, and so is the command's JSON for generated feeds.
   small error.
 - **Once a report has any vote, ballots whose votes are still to come can't be told from blanks.** A
   report of 2,000 ballots with one vote is taken as 2,000 counted, and can bring a wrong call.
-- The floor doesn't cover a precinct without `registered`, or one that has counted only some of its
-  ballots. Nor does it cover a correction that withdraws only some. If that precinct has no expected
-  total, raise the estimates before you send one.
+- The floor has only the remainder of a precinct without `registered`, or of one that has counted some
+  of its ballots. So if a precinct has no expected total, raise the estimates before you send a
+  correction that withdraws only some of its ballots.
 - The methods' estimates and the extras aren't added to the floor, so the estimates should still include
   the unreported ballots of any empty precinct that has no expected total.
 - **A report whose revision is mistyped too high hides the county's later ones, even a final one,** and

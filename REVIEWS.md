@@ -1,4 +1,6 @@
 # Reviews
+The owner has decided every gap below. Gaps 3, 7 and 9 are mended, and so is the first reason in 11.
+README.md warns of 10, and the rest are accepted as they are.
 
 ## 2027-01-09, at ae7ec8e
 **No bug found.** The gaps below can hurt a user, but README.md or NOTES.md names each of them.
