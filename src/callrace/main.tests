@@ -237,10 +237,33 @@ data Race {
 
 fn east(registered: Int) -> Text { "\"East\": \{\"registered\": {registered}}" }
 
-fn report_line(precinct: Str, revision: Int, a: Int, b: Int) -> Text {
+// A report with any ballots and votes. It has no `final` field unless that's given.
+fn full_report(
+  precinct: Str,
+  revision: Int,
+  ballots: Int,
+  votes: List<(Text, Int)>,
+  final: Bool? = none,
+) -> Text {
+  final_field = if final is some(is_final) { ", \"final\": {is_final}" } else { "" }
   `{"type": "report", "contest": "Mayor", `
-    + "\"precinct\": \"{precinct}\", \"revision\": {revision}, \"ballots\": {a + b}, "
-    + "\"votes\": \{\"A\": {a}, \"B\": {b}}}"
+    + "\"precinct\": \"{precinct}\", \"revision\": {revision}, \"ballots\": {ballots}, "
+    + "\"votes\": {json.encode(Map.of_pairs(votes))}{final_field}}"
+}
+
+// A report in which every ballot is for A or B.
+fn report_line(precinct: Str, revision: Int, a: Int, b: Int, final: Bool? = none) -> Text {
+  full_report(precinct, revision, a + b, [("A", a), ("B", b)], final)
+}
+
+// East's first report, which leaves A's lead as it was. An odd ballot is blank.
+fn even_report(ballots: Int, final: Bool? = none) -> Text {
+  full_report("East", 1, ballots, [("A", ballots / 2), ("B", ballots / 2)], final)
+}
+
+// East's first report, which has these ballots and no votes.
+fn voteless_report(ballots: Int, final: Bool? = none) -> Text {
+  full_report("East", 1, ballots, [("A", 0), ("B", 0)], final)
 }
 
 fn feed_lines(race: Race) -> List<Text> {
@@ -398,20 +421,15 @@ test "nothing more is said unless the floor is strictly larger" with scenarios {
   })
 }
 
-// The report's line with its `final` field set to this JSON.
-fn marked(report: Str, final: Str = "true") -> Text {
-  report.replace(`"votes"`, "\"final\": {final}, \"votes\"")
-}
-
 test "a final report of zeros isn't empty" with scenarios {
-  zeros = report_line("East", 1, 0, 0)
+  (zeros, final_zeros) = (report_line("East", 1, 0, 0), report_line("East", 1, 0, 0, final: true))
   unraised = `"outstanding":0,"margin":0}`
   raised = `"outstanding":3000,"margin":0,"raised_for":{"precincts":["East"],"registered":3000}}`
   (reports, outcome, allowance) = each<(List<Text>, Str, Str)>(
     ([zeros], no_call, raised),
-    ([zeros, marked(zeros, "false")], no_call, raised),
-    ([marked(zeros)], a_wins, unraised),
-    ([marked(zeros), report_line("East", 2, 0, 0)], no_call, raised),
+    ([zeros, report_line("East", 1, 0, 0, final: false)], no_call, raised),
+    ([final_zeros], a_wins, unraised),
+    ([final_zeros, report_line("East", 2, 0, 0)], no_call, raised),
   )
   with_race(Race { others: east(3000), upper: 0, reports }, () => {
     expect calls() == outcome
@@ -420,15 +438,16 @@ test "a final report of zeros isn't empty" with scenarios {
 }
 
 test "a final report differs from one that isn't" with scenarios {
-  zeros = report_line("East", 1, 0, 0)
-  with_race(Race { others: east(3000), upper: 0, reports: [marked(zeros), zeros] }, () => {
+  copies: List<Text> = [report_line("East", 1, 0, 0, final: true), report_line("East", 1, 0, 0)]
+  with_race(Race { others: east(3000), upper: 0, reports: copies }, () => {
     expect field("holds") == `["Precinct East has different reports with revision 1."]`
   })
 }
 
 test "final has to be true or false" with scenarios {
   (final, reason) = each((`"yes"`, "must be true or false"), ("null", "is null"))
-  report = marked(report_line("East", 1, 0, 0), final)
+  report = `{"type": "report", "contest": "Mayor", "precinct": "East", "revision": 1, "ballots": 0,`
+    + " \"final\": {final}, \"votes\": \{\"A\": 0, \"B\": 0}}"
   with_race(Race { others: east(3000), reports: [report] }, () => {
     expect run_command("setup feed") == refusal(`feed line 3: "final": ` + reason)
   })
@@ -459,12 +478,6 @@ fn countdown(lines: List<Text>) -> Race {
   Race { others: east(3000), upper: 0, reports: [expected_line("East", 1, 1800, 2100)] + lines }
 }
 
-// A report that leaves A's lead as it was. An odd ballot is blank.
-fn even_report(ballots: Int) -> Text {
-  half = ballots / 2
-  report_line("East", 1, half, half).replace("\"ballots\": {2 * half}", "\"ballots\": {ballots}")
-}
-
 // The outstanding ballots, and those that calls allow for, as the text has them.
 fn outstanding_line() -> Text {
   run_command("setup feed").stdout.lines()[2].trim().trim_suffix(", and a margin of 0 votes.")
@@ -476,7 +489,7 @@ test "a precinct's reports count its expected total down" with scenarios {
     (even_report(1901), "0 to 199 outstanding. Calls allow for 199", a_wins),
     (even_report(2100), "0 outstanding. Calls allow for 0", a_wins),
     (even_report(2101), "0 to 899 outstanding. Calls allow for 899", no_call),
-    (marked(even_report(2101)), "0 outstanding. Calls allow for 0", a_wins),
+    (even_report(2101, final: true), "0 outstanding. Calls allow for 0", a_wins),
     (even_report(3000), "0 outstanding. Calls allow for 0", a_wins),
   )
   with_race(countdown([report]), () => {
@@ -486,13 +499,14 @@ test "a precinct's reports count its expected total down" with scenarios {
 }
 
 test "a correction that withdraws ballots puts them back among the outstanding" with scenarios {
-  count = marked(report_line("East", 1, 700, 1300))
+  count = report_line("East", 1, 700, 1300, final: true)
   withdrawal = report_line("East", 2, 700, 100)
+  final_withdrawal = report_line("East", 2, 700, 100, final: true)
   lowered = expected_line("East", 2, 800, 900)
   (lines, outstanding, outcome) = each<(List<Text>, Str, Str)>(
     ([count], "0 outstanding. Calls allow for 0", b_wins),
     ([count, withdrawal], "1,000 to 1,300 outstanding. Calls allow for 1,300", no_call),
-    ([count, marked(withdrawal), lowered], "0 outstanding. Calls allow for 0", a_wins),
+    ([count, final_withdrawal, lowered], "0 outstanding. Calls allow for 0", a_wins),
   )
   race = countdown(lines)
   with_race(race, () => {
@@ -512,7 +526,7 @@ test "the extras are added to the estimates and the remainders together" with sc
   (report, outstanding, outcome) = each(
     (even_report(1950), "20 to 200 outstanding. Calls allow for 220", no_call),
     (even_report(1970), "20 to 180 outstanding. Calls allow for 198", a_wins),
-    (marked(even_report(1970)), "20 to 50 outstanding. Calls allow for 55", a_wins),
+    (even_report(1970, final: true), "20 to 50 outstanding. Calls allow for 55", a_wins),
   )
   race = Race { ..countdown([report]), margins: `"extra_percent": 10`, lower: 20, upper: 50 }
   with_race(race, () => {
@@ -547,7 +561,7 @@ fn five_more(moor: (Int, Int), pine: List<Text>) -> Race {
   totals = [("Dale", 10, 40), ("Hill", 60, 60), ("Lake", 0, 40), ("Moor", moor.0, moor.1)]
   lines = totals.map(((name, lower, upper)) => expected_line(name, 1, lower, upper))
   Race {
-    ..countdown([marked(even_report(2000))] + lines + pine),
+    ..countdown([even_report(2000, final: true)] + lines + pine),
     others: east(3000) + `, "Dale": {}, "Hill": {}, "Lake": {}, "Moor": {}, "Pine": {}`,
   }
 }
@@ -567,8 +581,8 @@ test "each hold that involves an expected total has its own words" with scenario
     ),
     (
       countdown([
-        marked(report_line("East", 1, 700, 1300)),
-        marked(report_line("East", 2, 700, 100)),
+        report_line("East", 1, 700, 1300, final: true),
+        report_line("East", 2, 700, 100, final: true),
       ]),
       "Precinct East is final with 800 ballots, but at least 1,800 were expected.",
     ),
@@ -606,9 +620,8 @@ test "each hold that involves an expected total has its own words" with scenario
 }
 
 test "a faulty report's holds are sorted by name, whichever copy comes first" with scenarios {
-  start = `{"type": "report", "contest": "Mayor", "precinct": "East", "revision": 1, "ballots": 10,`
-  report = start + ` "votes": {"Z": 1, "B": 11, "Y": 1, "A": 1}}`
-  reordered = start + ` "votes": {"Y": 1, "A": 1, "Z": 1, "B": 11}}`
+  report = full_report("East", 1, 10, [("Z", 1), ("B", 11), ("Y", 1), ("A", 1)])
+  reordered = full_report("East", 1, 10, [("Y", 1), ("A", 1), ("Z", 1), ("B", 11)])
   race = countdown(each<List<Text>>([report], [report, reordered]))
   with_race(race, () => {
     expect run_command("setup feed").stdout.lines()[5..] == [
@@ -675,7 +688,7 @@ test "no precinct is listed if nothing remains, or the contest is held" with sce
   race = each(
     countdown([even_report(2100)]),
     countdown([even_report(3000)]),
-    countdown([marked(even_report(1900))]),
+    countdown([even_report(1900, final: true)]),
     five_more((5, 20), []),
   )
   with_race(race, () => {
@@ -720,13 +733,14 @@ fn finished_line(precinct: Str, revision: Int) -> Text {
 
 test "a finished line calls the race, as a final report would" with scenarios {
   (report, finished) = (even_report(1900), finished_line("East", 1))
+  final = even_report(1900, final: true)
   race = countdown(
     each<List<Text>>(
       [report, finished],
       [report, finished, finished],
       [report, finished, report],
-      [marked(report)],
-      [marked(report), finished],
+      [final],
+      [final, finished],
     )
   )
   with_race(race, () => {
@@ -836,15 +850,8 @@ test "a finished line that can't be used is refused" with scenarios {
   })
 }
 
-fn with_ballots(report: Str, from: Int, to: Int) -> Text {
-  report.replace("\"ballots\": {from}", "\"ballots\": {to}")
-}
-
-// East's first report, which has these ballots and no votes.
-fn turnout(ballots: Int) -> Text { with_ballots(report_line("East", 1, 0, 0), 0, ballots) }
-
 test "a race isn't called on ballots whose votes aren't in" with scenarios {
-  with_race(countdown([turnout(2000)]), () => {
+  with_race(countdown([voteless_report(2000)]), () => {
     expect run_command("setup feed").stdout.lines() == [
       "Mayor: not ready to call",
       "  1,000 ballots counted, from 2 of 2 precincts.",
@@ -862,10 +869,10 @@ test "a race isn't called on ballots whose votes aren't in" with scenarios {
 
 test "a report's ballots are counted once it has a vote, or is final" with scenarios {
   (lines, allowance, outcome) = each<(List<Text>, Str, Str)>(
-    ([turnout(2000), report_line("East", 2, 700, 1300)], "100, margin 0", b_wins),
-    ([turnout(2000), finished_line("East", 1)], "0, margin 0", a_wins),
-    ([marked(turnout(2000))], "0, margin 0", a_wins),
-    ([with_ballots(report_line("East", 1, 1, 0), 1, 2000)], "100, margin 0", a_wins),
+    ([voteless_report(2000), report_line("East", 2, 700, 1300)], "100, margin 0", b_wins),
+    ([voteless_report(2000), finished_line("East", 1)], "0, margin 0", a_wins),
+    ([voteless_report(2000, final: true)], "0, margin 0", a_wins),
+    ([full_report("East", 1, 2000, [("A", 1), ("B", 0)])], "100, margin 0", a_wins),
   )
   race = countdown(lines)
   with_race(race, () => {
@@ -881,7 +888,7 @@ test "ballots without votes are added to both limits of the remainder" with scen
     (500, `"lower":1800,"upper":2100,"over":false`, true),
     (2200, `"lower":2200,"upper":3000,"over":true`, false),
   )
-  with_race(countdown([turnout(ballots)]), () => {
+  with_race(countdown([voteless_report(ballots)]), () => {
     expect field("allowance").contains(`"remaining":[{"precinct":"East",` + remainder + "}]")
     expect field("allowance").contains("raised_for") == is_raised
     expect allowed() == "3000, margin 0"
@@ -890,7 +897,7 @@ test "ballots without votes are added to both limits of the remainder" with scen
 
 test "with no expected total, ballots without votes are the whole remainder" with scenarios {
   (ballots, outcome) = each((199, a_wins), (200, no_call))
-  with_race(Race { others: `"East": {}`, upper: 0, reports: [turnout(ballots)] }, () => {
+  with_race(Race { others: `"East": {}`, upper: 0, reports: [voteless_report(ballots)] }, () => {
     limits = "\"lower\":{ballots},\"upper\":{ballots}"
     expect field("allowance")
       == "\{\"estimate\":\{{limits}},\"outstanding\":{ballots},\"margin\":0,"
@@ -901,18 +908,21 @@ test "with no expected total, ballots without votes are the whole remainder" wit
 
 test "the holds still go by all of a report's ballots, with votes or without" with scenarios {
   (race, hold) = each(
-    (countdown([turnout(3001)]), "Precinct East has 3,001 ballots and 3,000 registered voters."),
     (
-      Race { ..countdown([turnout(2101)]), others: `"East": {}` },
+      countdown([voteless_report(3001)]),
+      "Precinct East has 3,001 ballots and 3,000 registered voters.",
+    ),
+    (
+      Race { ..countdown([voteless_report(2101)]), others: `"East": {}` },
       "Precinct East has 2,101 ballots, above the 2,100 expected, and isn't final.",
     ),
     (
-      Race { others: east(3000), lower: 1501, upper: 1501, reports: [turnout(2000)] },
+      Race { others: east(3000), lower: 1501, upper: 1501, reports: [voteless_report(2000)] },
       "The count and the lower estimates come to 4,501 ballots, "
         + "but the contest has 4,500 registered voters.",
     ),
     (
-      Race { others: east(3000) + `, "Pine": {}`, upper: 0, reports: [turnout(2000)] },
+      Race { others: east(3000) + `, "Pine": {}`, upper: 0, reports: [voteless_report(2000)] },
       "Precinct Pine hasn't reported, but no ballots are said to be outstanding.",
     ),
   )
@@ -974,10 +984,10 @@ test "the floor takes each precinct once, and is rounded up once" with scenarios
 
 test "a revision that's too high hides later ones, until a higher one is sent" with scenarios {
   mistyped = report_line("East", 11, 1000, 1000)
-  final = marked(report_line("East", 2, 700, 1300))
+  final = report_line("East", 2, 700, 1300, final: true)
   (resent, allowance, outcome) = each<(List<Text>, Str, Str)>(
     ([], "100, margin 0", a_wins),
-    ([marked(report_line("East", 12, 700, 1300))], "0, margin 0", b_wins),
+    ([report_line("East", 12, 700, 1300, final: true)], "0, margin 0", b_wins),
   )
   race = countdown([mistyped, final] + resent)
   with_race(race, () => {
@@ -988,7 +998,7 @@ test "a revision that's too high hides later ones, until a higher one is sent" w
 }
 
 test "the county's confirmation of a finished report keeps the call, in any order" with scenarios {
-  var lines: List<Text> = [even_report(1900), marked(even_report(1900))]
+  var lines: List<Text> = [even_report(1900), even_report(1900, final: true)]
   if each(true, false) { lines.reverse() }
   lines.insert(each(0..=2), finished_line("East", 1))
   with_race(countdown(lines), () => {
@@ -1010,7 +1020,7 @@ test "only its own mark settles a revision's copies, and only as to final" with 
     [finished_line("East", 1), report_line("East", 1, 951, 949)],
     [finished_line("East", 1), even_report(1901)],
   )
-  race = countdown([even_report(1900), marked(even_report(1900))] + others)
+  race = countdown([even_report(1900), even_report(1900, final: true)] + others)
   with_race(race, () => {
     expect field("holds") == `["Precinct East has different reports with revision 1."]`
     expect (field("ballots"), field("precincts_reporting")) == ("1000", "1")
