@@ -226,16 +226,32 @@ test "a precinct that's still out isn't shown as reporting" with scenarios {
   })
 }
 
-// A leads by 600 to 400 in West. `others` are the precincts after it, and the limits are mail's.
+// The contest for Mayor, and its feed. By default, A leads B by 600 to 400 in West, and East hasn't
+// reported. The rule, the precincts and the margins are in JSON.
 data Race {
-  others: Text,
+  seats: Int = 1,
+  rule: Text = `{"type": "plurality"}`,
+  candidates: List<Text> = ["A", "B"],
+  precincts: List<Text> = [west(), east()],
   margins: Text = "",
-  lower: Int = 0,
-  upper: Int = 1,
-  reports: List<Text> = [],
+  mail: (Int, Int) = (0, 0),  // the limits of its estimate
+  west_report: Text = report_line("West", 1, 600, 400),
+  lines: List<Text> = [],  // what follows those two in the feed
 }
 
-fn east(registered: Int) -> Text { "\"East\": \{\"registered\": {registered}}" }
+fn precinct(name: Str, registered: Int? = none) -> Text {
+  fields = if registered is some(voters) { "\"registered\": {voters}" } else { "" }
+  "\"{name}\": \{{fields}}"
+}
+
+fn west() -> Text { precinct("West", 1500) }
+
+fn east(registered: Int? = 3000) -> Text { precinct("East", registered) }
+
+fn estimate_line(method: Str, revision: Int, lower: Int, upper: Int) -> Text {
+  `{"type": "estimate", "contest": "Mayor", `
+    + "\"method\": \"{method}\", \"revision\": {revision}, \"lower\": {lower}, \"upper\": {upper}}"
+}
 
 // A report with any ballots and votes. It has no `final` field unless that's given.
 fn full_report(
@@ -267,16 +283,14 @@ fn voteless_report(ballots: Int, final: Bool? = none) -> Text {
 }
 
 fn feed_lines(race: Race) -> List<Text> {
-  estimate = `{"type": "estimate", "contest": "Mayor", "method": "mail", "revision": 1, `
-    + "\"lower\": {race.lower}, \"upper\": {race.upper}}"
-  [estimate, report_line("West", 1, 600, 400)] + race.reports
+  [estimate_line("mail", 1, race.mail.0, race.mail.1), race.west_report] + race.lines
 }
 
 fn with_race(race: Race, scene: fn()) {
   race_setup = """
     \{"margins": \{{race.margins}}, "contests": \{"Mayor": \{
-      "seats": 1, "rule": \{"type": "plurality"}, "candidates": ["A", "B"], "methods": ["mail"],
-      "precincts": \{"West": \{"registered": 1500}, {race.others}}}}}
+      "seats": {race.seats}, "rule": {race.rule}, "candidates": {json.encode(race.candidates)},
+      "methods": ["mail"], "precincts": \{{race.precincts.join(", ")}}}}}
     """
   race_feed = feed_lines(race).join("\n")
   scenarios.run(main, autostart: false, files: [("setup", race_setup), ("feed", race_feed)], scene)
@@ -303,7 +317,7 @@ const b_wins = "won: B elected, A eliminated"
 const no_call = "undecided: A undecided, B undecided"
 
 test "a low estimate doesn't call a race while a large precinct is out" with scenarios {
-  with_race(Race { others: east(90_000) }, () => { expect calls() == no_call })
+  with_race(east_is_out(90_000), () => { expect calls() == no_call })
 }
 
 test "a precinct that withdraws its count doesn't hand the race to the loser" with scenarios {
@@ -318,7 +332,7 @@ test "a precinct that withdraws its count doesn't hand the race to the loser" wi
     ([withdrawal, count], no_call, raised),
     ([count, withdrawal, recount], b_wins, unraised),
   )
-  with_race(Race { others: east(3000), upper: 0, reports }, () => {
+  with_race(Race { lines: reports }, () => {
     expect calls() == outcome
     expect field("precincts_reporting") == "2"
     expect field("allowance") == `{"estimate":{"lower":0,"upper":0},` + allowance
@@ -332,28 +346,38 @@ fn allowed() -> Text {
   "{allowance.at("outstanding").json()}, margin {allowance.at("margin").json()}"
 }
 
-fn four_more(dale: Int) -> Race {
-  others =
-    "{east(251)}, \"Dale\": \{\"registered\": {dale}}, " + `"Hill": {}, "Lake": {"registered": 0}`
-  Race { others, margins: `"turnout_percent": 40` }
+// East has 251 voters and Dale has these, and both are empty, at a turnout of 40%. Hill and Lake
+// haven't reported either, but aren't empty.
+fn two_empty_precincts(dale: Int) -> Race {
+  Race {
+    precincts: [west(), east(251), precinct("Dale", dale), precinct("Hill"), precinct("Lake", 0)],
+    margins: `"turnout_percent": 40`,
+    mail: (0, 1),
+  }
 }
 
-fn with_extras(registered: Int) -> Race {
-  Race { others: east(registered), margins: `"extra_percent": 10`, upper: 100 }
+// East hasn't reported, and the one mail ballot that may be left keeps that from holding the race.
+fn east_is_out(registered: Int?, margins: Str = "") -> Race {
+  Race { precincts: [west(), east(registered)], margins, mail: (0, 1) }
+}
+
+// The same, but the estimate comes to 110 with its extras.
+fn padded_to_110(registered: Int) -> Race {
+  Race { ..east_is_out(registered, `"extra_percent": 10`), mail: (0, 100) }
 }
 
 test "calls allow for the floor or the padded estimate, whichever is larger" with scenarios {
   (race, allowance, outcome) = each(
-    (Race { others: east(199) }, "199, margin 0", a_wins),
-    (Race { others: east(200) }, "200, margin 0", no_call),
-    (four_more(246), "199, margin 0", a_wins),
-    (four_more(247), "200, margin 0", no_call),
-    (with_extras(110), "110, margin 0", a_wins),
-    (with_extras(111), "111, margin 0", a_wins),
-    (Race { others: east(175), margins: `"lead_percent": 2` }, "175, margin 24", a_wins),
-    (Race { others: east(176), margins: `"lead_percent": 2` }, "176, margin 24", no_call),
-    (Race { others: east(90_000), margins: `"turnout_percent": 0` }, "1, margin 0", a_wins),
-    (Race { others: `"East": {}` }, "1, margin 0", a_wins),
+    (east_is_out(199), "199, margin 0", a_wins),
+    (east_is_out(200), "200, margin 0", no_call),
+    (two_empty_precincts(246), "199, margin 0", a_wins),
+    (two_empty_precincts(247), "200, margin 0", no_call),
+    (padded_to_110(110), "110, margin 0", a_wins),
+    (padded_to_110(111), "111, margin 0", a_wins),
+    (east_is_out(175, `"lead_percent": 2`), "175, margin 24", a_wins),
+    (east_is_out(176, `"lead_percent": 2`), "176, margin 24", no_call),
+    (east_is_out(90_000, `"turnout_percent": 0`), "1, margin 0", a_wins),
+    (east_is_out(none), "1, margin 0", a_wins),
   )
   with_race(race, () => {
     expect allowed() == allowance
@@ -362,7 +386,7 @@ test "calls allow for the floor or the padded estimate, whichever is larger" wit
 }
 
 test "the floor doesn't lift the hold on an unreported precinct" with scenarios {
-  with_race(Race { others: east(5), upper: 0 }, () => {
+  with_race(Race { precincts: [west(), east(5)] }, () => {
     expect run_command("setup feed").stdout.lines() == [
       "Mayor: on hold",
       "  1,000 ballots counted, from 1 of 2 precincts.",
@@ -376,14 +400,14 @@ test "the floor doesn't lift the hold on an unreported precinct" with scenarios 
 }
 
 test "a turnout that isn't a percentage is refused" with scenarios {
-  with_race(Race { others: east(5), margins: `"turnout_percent": ` + each("100.01", "-1") }, () => {
+  with_race(east_is_out(5, `"turnout_percent": ` + each("100.01", "-1")), () => {
     expect run_command("setup feed")
       == refusal(`setup: "margins.turnout_percent": must be 0 to 100`)
   })
 }
 
 test "the text says why the allowance is raised" with scenarios {
-  with_race(Race { others: east(90_000) }, () => {
+  with_race(east_is_out(90_000), () => {
     expect run_command("setup feed").stdout.lines() == [
       "Mayor: not ready to call",
       "  1,000 ballots counted, from 1 of 2 precincts.",
@@ -399,7 +423,7 @@ test "the text says why the allowance is raised" with scenarios {
 }
 
 test "only the empty precincts are named, in the order of the setup" with scenarios {
-  with_race(four_more(246), () => {
+  with_race(two_empty_precincts(246), () => {
     expect field("allowance")
       == `{"estimate":{"lower":0,"upper":1},"outstanding":199,"margin":0,`
         + `"raised_for":{"precincts":["East","Dale"],"registered":497}}`
@@ -410,10 +434,10 @@ test "only the empty precincts are named, in the order of the setup" with scenar
 
 test "nothing more is said unless the floor is strictly larger" with scenarios {
   (race, is_raised) = each(
-    (with_extras(110), false),
-    (with_extras(111), true),
-    (Race { others: east(90_000), margins: `"turnout_percent": 0` }, false),
-    (Race { others: `"East": {}` }, false),
+    (padded_to_110(110), false),
+    (padded_to_110(111), true),
+    (east_is_out(90_000, `"turnout_percent": 0`), false),
+    (east_is_out(none), false),
   )
   with_race(race, () => {
     expect field("allowance").contains("raised_for") == is_raised
@@ -431,7 +455,7 @@ test "a final report of zeros isn't empty" with scenarios {
     ([final_zeros], a_wins, unraised),
     ([final_zeros, report_line("East", 2, 0, 0)], no_call, raised),
   )
-  with_race(Race { others: east(3000), upper: 0, reports }, () => {
+  with_race(Race { lines: reports }, () => {
     expect calls() == outcome
     expect field("allowance") == `{"estimate":{"lower":0,"upper":0},` + allowance
   })
@@ -439,7 +463,7 @@ test "a final report of zeros isn't empty" with scenarios {
 
 test "a final report differs from one that isn't" with scenarios {
   copies: List<Text> = [report_line("East", 1, 0, 0, final: true), report_line("East", 1, 0, 0)]
-  with_race(Race { others: east(3000), upper: 0, reports: copies }, () => {
+  with_race(Race { lines: copies }, () => {
     expect field("holds") == `["Precinct East has different reports with revision 1."]`
   })
 }
@@ -448,7 +472,7 @@ test "final has to be true or false" with scenarios {
   (final, reason) = each((`"yes"`, "must be true or false"), ("null", "is null"))
   report = `{"type": "report", "contest": "Mayor", "precinct": "East", "revision": 1, "ballots": 0,`
     + " \"final\": {final}, \"votes\": \{\"A\": 0, \"B\": 0}}"
-  with_race(Race { others: east(3000), reports: [report] }, () => {
+  with_race(Race { mail: (0, 1), lines: [report] }, () => {
     expect run_command("setup feed") == refusal(`feed line 3: "final": ` + reason)
   })
 }
@@ -468,14 +492,14 @@ test "an expected total that can't be used is refused" with scenarios {
     (`, "upper": 2100`, "", `"upper": is needed`),
   )
   line = expected_line("East", 1, 1800, 2100).replace(good, bad)
-  with_race(Race { others: east(3000), reports: [line] }, () => {
+  with_race(Race { mail: (0, 1), lines: [line] }, () => {
     expect run_command("setup feed") == refusal("feed line 3: {reason}")
   })
 }
 
 // East has 3,000 registered voters, and is expected to end with 1,800 to 2,100 ballots.
 fn countdown(lines: List<Text>) -> Race {
-  Race { others: east(3000), upper: 0, reports: [expected_line("East", 1, 1800, 2100)] + lines }
+  Race { lines: [expected_line("East", 1, 1800, 2100)] + lines }
 }
 
 // The outstanding ballots, and those that calls allow for, as the text has them.
@@ -528,7 +552,7 @@ test "the extras are added to the estimates and the remainders together" with sc
     (even_report(1970), "20 to 180 outstanding. Calls allow for 198", a_wins),
     (even_report(1970, final: true), "20 to 50 outstanding. Calls allow for 55", a_wins),
   )
-  race = Race { ..countdown([report]), margins: `"extra_percent": 10`, lower: 20, upper: 50 }
+  race = Race { ..countdown([report]), margins: `"extra_percent": 10`, mail: (20, 50) }
   with_race(race, () => {
     expect outstanding_line() == outstanding
     expect calls() == outcome
@@ -537,7 +561,7 @@ test "the extras are added to the estimates and the remainders together" with sc
 
 // East hasn't reported, and this is its only expected total.
 fn expecting(lower: Int, upper: Int) -> Race {
-  Race { others: east(3000), upper: 0, reports: [expected_line("East", 1, lower, upper)] }
+  Race { lines: [expected_line("East", 1, lower, upper)] }
 }
 
 test "an expected total covers an unreported precinct, and the floor still applies" with scenarios {
@@ -546,7 +570,7 @@ test "an expected total covers an unreported precinct, and the floor still appli
     (expecting(0, 0), "0 outstanding. Calls allow for 3,000"),
     (expecting(3000, 3100), "3,000 to 3,100 outstanding. Calls allow for 3,100"),
     (
-      Race { ..countdown([]), lower: 1700, upper: 1701 },
+      Race { ..countdown([]), mail: (1700, 1701) },
       "3,500 to 3,801 outstanding. Calls allow for 3,801",
     ),
   )
@@ -557,17 +581,19 @@ test "an expected total covers an unreported precinct, and the floor still appli
 }
 
 // East is final. Five more precincts haven't reported, and all but Pine have an expected total.
-fn five_more(moor: (Int, Int), pine: List<Text>) -> Race {
+// `moor` is Moor's, and `pine` is any lines about Pine.
+fn small_remainders(moor: (Int, Int), pine: List<Text>) -> Race {
   totals = [("Dale", 10, 40), ("Hill", 60, 60), ("Lake", 0, 40), ("Moor", moor.0, moor.1)]
   lines = totals.map(((name, lower, upper)) => expected_line(name, 1, lower, upper))
+  unreported = ["Dale", "Hill", "Lake", "Moor", "Pine"].map(name => precinct(name))
   Race {
     ..countdown([even_report(2000, final: true)] + lines + pine),
-    others: east(3000) + `, "Dale": {}, "Hill": {}, "Lake": {}, "Moor": {}, "Pine": {}`,
+    precincts: [west(), east()] + unreported,
   }
 }
 
 test "the precincts' remainders add up" with scenarios {
-  with_race(five_more((5, 20), [expected_line("Pine", 1, 0, 0)]), () => {
+  with_race(small_remainders((5, 20), [expected_line("Pine", 1, 0, 0)]), () => {
     expect outstanding_line() == "75 to 160 outstanding. Calls allow for 160"
     expect calls() == a_wins
   })
@@ -576,7 +602,7 @@ test "the precincts' remainders add up" with scenarios {
 test "each hold that involves an expected total has its own words" with scenarios {
   (race, hold) = each(
     (
-      Race { ..countdown([even_report(2101)]), others: `"East": {}` },
+      Race { ..countdown([even_report(2101)]), precincts: [west(), east(none)] },
       "Precinct East has 2,101 ballots, above the 2,100 expected, and isn't final.",
     ),
     (
@@ -599,12 +625,12 @@ test "each hold that involves an expected total has its own words" with scenario
       "The expected total for East has a lower limit of 3,001, above its 3,000 registered voters.",
     ),
     (
-      Race { ..countdown([]), lower: 1701, upper: 1701 },
+      Race { ..countdown([]), mail: (1701, 1701) },
       "The count and the lower estimates come to 4,501 ballots, "
         + "but the contest has 4,500 registered voters.",
     ),
     (
-      five_more((5, 20), []),
+      small_remainders((5, 20), []),
       "Precinct Pine hasn't reported, but no ballots are said to be outstanding.",
     ),
     (
@@ -674,7 +700,7 @@ test "the largest remainders come first, and the text names three" with scenario
     ),
     ((0, 0), ["Hill", "Dale", "Lake"], "3 precincts: Hill (60), Dale (10 to 40), Lake (0 to 40)"),
   )
-  race = five_more(moor, [expected_line("Pine", 1, 0, 0)])
+  race = small_remainders(moor, [expected_line("Pine", 1, 0, 0)])
   with_race(race, () => {
     allowance = json.parse(field("allowance"))
     expect allowance.at("remaining").items().map(each => each.at("precinct").json())
@@ -689,7 +715,7 @@ test "no precinct is listed if nothing remains, or the contest is held" with sce
     countdown([even_report(2100)]),
     countdown([even_report(3000)]),
     countdown([even_report(1900, final: true)]),
-    five_more((5, 20), []),
+    small_remainders((5, 20), []),
   )
   with_race(race, () => {
     expect not run_command("setup feed").stdout.contains("Still to count")
@@ -808,24 +834,21 @@ test "a finished line ends the remainder of a precinct that's over" with scenari
     ([finished_line("East", 1)], "20 to 50 outstanding. Calls allow for 55", a_wins),
   )
   lines = [even_report(2101)] + later
-  with_race(
-    Race { ..countdown(lines), margins: `"extra_percent": 10`, lower: 20, upper: 50 },
-    () => {
-      expect outstanding_line() == outstanding
-      expect field("allowance").contains("remaining") == later.is_empty()
-      expect calls() == outcome
-    },
-  )
+  with_race(Race { ..countdown(lines), margins: `"extra_percent": 10`, mail: (20, 50) }, () => {
+    expect outstanding_line() == outstanding
+    expect field("allowance").contains("remaining") == later.is_empty()
+    expect calls() == outcome
+  })
 }
 
 test "a finished report of zeros isn't empty, but a precinct with no report is" with scenarios {
   (zeros, finished) = (report_line("East", 1, 0, 0), finished_line("East", 1))
-  (reports, upper, allowance, outcome) = each<(List<Text>, Int, Str, Str)>(
+  (lines, upper, allowance, outcome) = each<(List<Text>, Int, Str, Str)>(
     ([zeros], 0, "3000, margin 0", no_call),
     ([zeros, finished], 0, "0, margin 0", a_wins),
     ([finished], 1, "3000, margin 0", no_call),
   )
-  with_race(Race { others: east(3000), upper, reports }, () => {
+  with_race(Race { mail: (0, upper), lines }, () => {
     expect allowed() == allowance
     expect field("allowance").contains("raised_for") == (outcome == no_call)
     expect calls() == outcome
@@ -845,7 +868,7 @@ test "a finished line that can't be used is refused" with scenarios {
     ("1", `1, "final": false`, `"final": line 1: the name at column 77 isn't allowed here`),
   )
   line = finished_line("East", 1).replace(good, bad)
-  with_race(Race { others: east(3000), reports: [line] }, () => {
+  with_race(Race { mail: (0, 1), lines: [line] }, () => {
     expect run_command("setup feed") == refusal("feed line 3: {reason}")
   })
 }
@@ -897,7 +920,7 @@ test "ballots without votes are added to both limits of the remainder" with scen
 
 test "with no expected total, ballots without votes are the whole remainder" with scenarios {
   (ballots, outcome) = each((199, a_wins), (200, no_call))
-  with_race(Race { others: `"East": {}`, upper: 0, reports: [voteless_report(ballots)] }, () => {
+  with_race(Race { precincts: [west(), east(none)], lines: [voteless_report(ballots)] }, () => {
     limits = "\"lower\":{ballots},\"upper\":{ballots}"
     expect field("allowance")
       == "\{\"estimate\":\{{limits}},\"outstanding\":{ballots},\"margin\":0,"
@@ -913,16 +936,16 @@ test "the holds still go by all of a report's ballots, with votes or without" wi
       "Precinct East has 3,001 ballots and 3,000 registered voters.",
     ),
     (
-      Race { ..countdown([voteless_report(2101)]), others: `"East": {}` },
+      Race { ..countdown([voteless_report(2101)]), precincts: [west(), east(none)] },
       "Precinct East has 2,101 ballots, above the 2,100 expected, and isn't final.",
     ),
     (
-      Race { others: east(3000), lower: 1501, upper: 1501, reports: [voteless_report(2000)] },
+      Race { mail: (1501, 1501), lines: [voteless_report(2000)] },
       "The count and the lower estimates come to 4,501 ballots, "
         + "but the contest has 4,500 registered voters.",
     ),
     (
-      Race { others: east(3000) + `, "Pine": {}`, upper: 0, reports: [voteless_report(2000)] },
+      Race { precincts: [west(), east(), precinct("Pine")], lines: [voteless_report(2000)] },
       "Precinct Pine hasn't reported, but no ballots are said to be outstanding.",
     ),
   )
@@ -933,10 +956,11 @@ test "the holds still go by all of a report's ballots, with votes or without" wi
 }
 
 // East has 150 more ballots at most, and North has these voters, no report and no expected total.
-fn with_north(registered: Int) -> Race {
+fn remainder_and_empty_precinct(registered: Int) -> Race {
   Race {
-    others: "{east(3000)}, \"North\": \{\"registered\": {registered}}",
-    reports: [expected_line("East", 1, 1800, 2050), even_report(1900)],
+    precincts: [west(), east(), precinct("North", registered)],
+    mail: (0, 1),
+    lines: [expected_line("East", 1, 1800, 2050), even_report(1900)],
   }
 }
 
@@ -948,7 +972,7 @@ test "calls allow for one precinct's remainder and another's voters together" wi
     (1, 151, false, a_wins),
   )
   raised_for = ",\"raised_for\":\{\"precincts\":[\"North\"],\"registered\":{registered}}"
-  with_race(with_north(registered), () => {
+  with_race(remainder_and_empty_precinct(registered), () => {
     expect field("allowance")
       == `{"estimate":{"lower":0,"upper":151},`
         + "\"outstanding\":{allowance},\"margin\":0,"
@@ -962,11 +986,16 @@ test "calls allow for one precinct's remainder and another's voters together" wi
 test "the floor takes each precinct once, and is rounded up once" with scenarios {
   (hill, allowance, outcome) = each((46, 199, a_wins), (47, 200, no_call))
   race = Race {
-    others: east(3000)
-      + `, "North": {"registered": 251}, "Dale": {"registered": 51}, `
-      + "\"Hill\": \{\"registered\": {hill}}",
+    precincts: [
+      west(),
+      east(),
+      precinct("North", 251),
+      precinct("Dale", 51),
+      precinct("Hill", hill),
+    ],
     margins: `"turnout_percent": 40`,
-    reports: [
+    mail: (0, 1),
+    lines: [
       expected_line("East", 1, 1800, 1940),
       even_report(1900),
       expected_line("North", 1, 0, 120),
@@ -1033,25 +1062,14 @@ const too_close = "Is too close to the threshold to be sure of meeting or missin
 const never_sure =
   "May still meet the threshold, but even all of the outstanding ballots wouldn't make that sure."
 
-// West is the only precinct, and has these votes on 1,000 ballots. The rule is the default
-// majority.
-fn with_majority(seats: Int, margins: Str, votes: [Int], upper: Int, scene: fn()) {
-  names: List<Text> = ["A", "B", "C", "D"][..votes.size].map(name => "{name}")
-  majority_setup = """
-    \{"margins": \{{margins}}, "contests": \{"Mayor": \{
-      "seats": {seats}, "rule": \{"type": "majority"}, "candidates": {json.encode(names)},
-      "methods": ["mail"], "precincts": \{"West": \{}}}}}
-    """
-  tally = Map.of_pairs(List.filled_by(votes.size, at => (names[at], votes[at])))
-  lines = [
-    `{"type": "estimate", "contest": "Mayor", "method": "mail", "revision": 1, "lower": 0, `
-      + "\"upper\": {upper}}",
-    `{"type": "report", "contest": "Mayor", "precinct": "West", "revision": 1, "ballots": 1000, `
-      + "\"votes\": {json.encode(tally)}}",
-  ]
-  sent = lines.join("\n")
-  scenarios.run(main, autostart: false, files: [("setup", majority_setup), ("feed", sent)], scene)
+// West is the only precinct, and has these votes on 1,000 ballots. They're for A, B and so on.
+fn west_alone(rule: Str, votes: [Int]) -> Race {
+  candidates: List<Text> = ["A", "B", "C", "D"][..votes.size].map(name => "{name}")
+  tally = List.filled_by(votes.size, at => (candidates[at], votes[at]))
+  Race { rule, candidates, precincts: [west()], west_report: full_report("West", 1, 1000, tally) }
 }
+
+const majority = `{"type": "majority"}`
 
 // The candidate's reasons that are about the threshold, which the text and the JSON both give.
 fn expect_threshold_reason(name: Str, rank: Int, reason: Str) {
@@ -1063,15 +1081,15 @@ fn expect_threshold_reason(name: Str, rank: Int, reason: Str) {
 }
 
 test "a candidate who's far from the threshold isn't said to be too close to it" with scenarios {
-  with_majority(2, "", [900, 800, 200, 100], 700, () => {
-    expect_threshold_reason("D", 3, never_sure)
-  })
+  race = Race { ..west_alone(majority, [900, 800, 200, 100]), seats: 2, mail: (0, 700) }
+  with_race(race, () => { expect_threshold_reason("D", 3, never_sure) })
 }
 
 test "a candidate is too close to the threshold only once calls allow for no ballots"
     with scenarios {
   (extra, upper, reason) = each((0, 0, too_close), (0, 1, never_sure), (1, 0, never_sure))
-  with_majority(1, "\"lead_votes\": 10, \"extra_ballots\": {extra}", [505, 300, 195], upper, () => {
+  margins = "\"lead_votes\": 10, \"extra_ballots\": {extra}"
+  with_race(Race { ..west_alone(majority, [505, 300, 195]), margins, mail: (0, upper) }, () => {
     expect_threshold_reason("A", 0, reason)
   })
 }
