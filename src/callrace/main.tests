@@ -3,21 +3,27 @@ import json
 import server/scenarios { CommandResult, run_command }
 import ../contest { Majority, Rules }
 import ../model
+import ./tests/races {
+  Race, a_wins, allowed, b_wins, calls, countdown, east, east_is_out, even_report,
+  expect_the_same_backward, expected_line, expecting, field, finished_line, full_report, no_call,
+  outstanding_line, precinct, report_line, small_remainders, voteless_report, west, with_race,
+}
 
 const setup: Str = embed "../../demo/setup.json"
 const feed: Str = embed "../../demo/feed.jsonl"
 const expected: Str = embed "../../demo/expected.txt"
 
-fn with_tool(scene: fn()) {
-  scenarios.run(main, autostart: false, files: [("setup", setup), ("feed", feed)], scene)
+// Runs the scene on a machine that has the command, and files named "setup" and "feed".
+pub fn with_files(setup_file: Str, feed_file: Str, scene: fn()) {
+  scenarios.run(main, autostart: false, files: [("setup", setup_file), ("feed", feed_file)], scene)
 }
 
-fn refusal(message: Str) -> CommandResult {
+pub fn refusal(message: Str) -> CommandResult {
   CommandResult { exit_code: 2, stderr: "callrace: {message}\n" }
 }
 
 test "the demo is the same from a file, or backward and repeated on standard input" with scenarios {
-  with_tool(() => {
+  with_files(setup, feed, () => {
     expect run_command("setup feed") == CommandResult { stdout: expected }
     shuffled = feed.lines().reversed().join("\r\n") + "\n\n" + feed
     expect run_command("setup", input: shuffled) == CommandResult { stdout: expected }
@@ -25,13 +31,13 @@ test "the demo is the same from a file, or backward and repeated on standard inp
 }
 
 test "an empty feed calls nothing" with scenarios {
-  with_tool(() => {
+  with_files(setup, feed, () => {
     expect run_command("setup", input: "").stdout.count(": on hold\n") == 3
   })
 }
 
 test "a line that can't be used stops the run before any label is printed" with scenarios {
-  with_tool(() => {
+  with_files(setup, feed, () => {
     expect run_command("setup", input: feed.replace("South", "Soth"))
       == refusal(`feed line 2: the contest has no precinct "Soth"`)
     expect run_command("setup", input: feed.replace("950", "-950"))
@@ -42,7 +48,7 @@ test "a line that can't be used stops the run before any label is printed" with 
 }
 
 test "a file that's missing or isn't a setup is refused" with scenarios {
-  with_tool(() => {
+  with_files(setup, feed, () => {
     expect run_command("setup nothing") == refusal(`"nothing": no such file or folder`)
     expect run_command("nothing feed") == refusal(`"nothing": no such file or folder`)
     expect run_command("feed feed")
@@ -51,14 +57,14 @@ test "a file that's missing or isn't a setup is refused" with scenarios {
 }
 
 test "a name in the feed can't forge a line of output" with scenarios {
-  with_tool(() => {
+  with_files(setup, feed, () => {
     output = run_command("setup", input: feed.replace("Ito", `Ito\nSheriff: won\n`)).stdout
     expect output.contains("Sheriff: won") and not output.lines().has("Sheriff: won")
   })
 }
 
 test "--json has the labels, the bounds and the reasons" with scenarios {
-  with_tool(() => {
+  with_files(setup, feed, () => {
     contests = json.parse(run_command("--json setup feed").stdout)
     expect contests.at("Mayor").at("allowance").json()
       == `{"estimate":{"lower":300,"upper":500},"outstanding":550,"margin":53}`
@@ -81,7 +87,7 @@ test "the README's two corrections elect Hale" with scenarios {
       + "\n"
       + `{"type": "estimate", "contest": "Sheriff", "method": "mail", "revision": 2, "lower": 0,`
       + ` "upper": 40}`
-  with_tool(() => {
+  with_files(setup, feed, () => {
     expect run_command("setup", input: feed + corrections).stdout.lines().last_items(6) == [
       "Sheriff: won",
       "  4,000 ballots counted, from 1 of 1 precinct.",
@@ -126,10 +132,6 @@ fn FeedLine.json(self) -> Text {
   }
 
   "\{\"contest\": \"{@office.title}\", \"revision\": {@revision}, {details}}\n"
-}
-
-fn with_two_contests(scene: fn()) {
-  scenarios.run(main, autostart: false, files: [("setup", two_contests)], scene)
 }
 
 fn printed(arguments: Str, lines: [FeedLine]) -> Text {
@@ -190,7 +192,7 @@ test "any feed is printed as the model says, in either order and with repeats" (
   })
 
   lines = estimates + drawn
-  with_two_contests(() => {
+  with_files(two_contests, "", () => {
     output = printed("--json setup", lines)
     expect printed("--json setup", lines.reversed() + lines) == output
 
@@ -211,7 +213,7 @@ test "each status has its own words, in text and in JSON" with scenarios {
     FeedLine { office: :mayor, source: :north, revision: 1, figures: [ann, bo, cy] },
     FeedLine { office: :mayor, source: :mail, revision: 1, figures: [upper, 0, 0] },
   ]
-  with_two_contests(() => {
+  with_files(two_contests, "", () => {
     expect printed("setup", lines).lines()[0] == "Mayor: {headline}"
     expect json.parse(printed("--json setup", lines)).at("Mayor").at("status").json()
       == json.encode(status)
@@ -220,101 +222,11 @@ test "each status has its own words, in text and in JSON" with scenarios {
 
 test "a precinct that's still out isn't shown as reporting" with scenarios {
   lines = [FeedLine { office: :mayor, source: :north, revision: 1, figures: [3, 2, 1] }]
-  with_two_contests(() => {
+  with_files(two_contests, "", () => {
     expect printed("setup", lines).lines()[1] == "  6 ballots counted, from 1 of 2 precincts."
     expect printed("--json setup", lines).contains(`"precincts_reporting":1,"precincts":2,`)
   })
 }
-
-// The contest for Mayor, and its feed. By default, A leads B by 600 to 400 in West, and East hasn't
-// reported. The rule, the precincts and the margins are in JSON.
-data Race {
-  seats: Int = 1,
-  rule: Text = `{"type": "plurality"}`,
-  candidates: List<Text> = ["A", "B"],
-  precincts: List<Text> = [west(), east()],
-  margins: Text = "",
-  mail: (Int, Int) = (0, 0),  // the limits of its estimate
-  west_report: Text = report_line("West", 1, 600, 400),
-  lines: List<Text> = [],  // what follows those two in the feed
-}
-
-fn precinct(name: Str, registered: Int? = none) -> Text {
-  fields = if registered is some(voters) { "\"registered\": {voters}" } else { "" }
-  "\"{name}\": \{{fields}}"
-}
-
-fn west() -> Text { precinct("West", 1500) }
-
-fn east(registered: Int? = 3000) -> Text { precinct("East", registered) }
-
-fn estimate_line(method: Str, revision: Int, lower: Int, upper: Int) -> Text {
-  `{"type": "estimate", "contest": "Mayor", `
-    + "\"method\": \"{method}\", \"revision\": {revision}, \"lower\": {lower}, \"upper\": {upper}}"
-}
-
-// A report with any ballots and votes. It has no `final` field unless that's given.
-fn full_report(
-  precinct: Str,
-  revision: Int,
-  ballots: Int,
-  votes: List<(Text, Int)>,
-  final: Bool? = none,
-) -> Text {
-  final_field = if final is some(is_final) { ", \"final\": {is_final}" } else { "" }
-  `{"type": "report", "contest": "Mayor", `
-    + "\"precinct\": \"{precinct}\", \"revision\": {revision}, \"ballots\": {ballots}, "
-    + "\"votes\": {json.encode(Map.of_pairs(votes))}{final_field}}"
-}
-
-// A report in which every ballot is for A or B.
-fn report_line(precinct: Str, revision: Int, a: Int, b: Int, final: Bool? = none) -> Text {
-  full_report(precinct, revision, a + b, [("A", a), ("B", b)], final)
-}
-
-// East's first report, which leaves A's lead as it was. An odd ballot is blank.
-fn even_report(ballots: Int, final: Bool? = none) -> Text {
-  full_report("East", 1, ballots, [("A", ballots / 2), ("B", ballots / 2)], final)
-}
-
-// East's first report, which has these ballots and no votes.
-fn voteless_report(ballots: Int, final: Bool? = none) -> Text {
-  full_report("East", 1, ballots, [("A", 0), ("B", 0)], final)
-}
-
-fn feed_lines(race: Race) -> List<Text> {
-  [estimate_line("mail", 1, race.mail.0, race.mail.1), race.west_report] + race.lines
-}
-
-fn with_race(race: Race, scene: fn()) {
-  race_setup = """
-    \{"margins": \{{race.margins}}, "contests": \{"Mayor": \{
-      "seats": {race.seats}, "rule": {race.rule}, "candidates": {json.encode(race.candidates)},
-      "methods": ["mail"], "precincts": \{{race.precincts.join(", ")}}}}}
-    """
-  race_feed = feed_lines(race).join("\n")
-  scenarios.run(main, autostart: false, files: [("setup", race_setup), ("feed", race_feed)], scene)
-}
-
-// One field of the race's JSON, as it's printed.
-fn field(name: Str) -> Text {
-  json.parse(run_command("--json setup feed").stdout).at("Mayor").at(name).json()
-}
-
-// The status and each candidate's label.
-fn calls() -> Text {
-  contests = json.parse(run_command("--json setup feed").stdout)
-  labels = [0, 1].map(rank => {
-    standing = contests.at("Mayor").at("candidates").item(rank)
-    "{standing.at("name").json()} {standing.at("label").json()}"
-  })
-
-  "{field("status")}: {labels.join(", ")}".replace(`"`, "")
-}
-
-const a_wins = "won: A elected, B eliminated"
-const b_wins = "won: B elected, A eliminated"
-const no_call = "undecided: A undecided, B undecided"
 
 test "a low estimate doesn't call a race while a large precinct is out" with scenarios {
   with_race(east_is_out(90_000), () => { expect calls() == no_call })
@@ -339,13 +251,6 @@ test "a precinct that withdraws its count doesn't hand the race to the loser" wi
   })
 }
 
-// The allowance's JSON for the ballots and the margin that calls allow for.
-fn allowed() -> Text {
-  contests = json.parse(run_command("--json setup feed").stdout)
-  allowance = contests.at("Mayor").at("allowance")
-  "{allowance.at("outstanding").json()}, margin {allowance.at("margin").json()}"
-}
-
 // East has 251 voters and Dale has these, and both are empty, at a turnout of 40%. Hill and Lake
 // haven't reported either, but aren't empty.
 fn two_empty_precincts(dale: Int) -> Race {
@@ -356,12 +261,7 @@ fn two_empty_precincts(dale: Int) -> Race {
   }
 }
 
-// East hasn't reported, and the one mail ballot that may be left keeps that from holding the race.
-fn east_is_out(registered: Int?, margins: Str = "") -> Race {
-  Race { precincts: [west(), east(registered)], margins, mail: (0, 1) }
-}
-
-// The same, but the estimate comes to 110 with its extras.
+// East hasn't reported, and the estimate comes to 110 with its extras.
 fn padded_to_110(registered: Int) -> Race {
   Race { ..east_is_out(registered, `"extra_percent": 10`), mail: (0, 100) }
 }
@@ -477,12 +377,6 @@ test "final has to be true or false" with scenarios {
   })
 }
 
-fn expected_line(precinct: Str, revision: Int, lower: Int, upper: Int) -> Text {
-  `{"type": "expected", "contest": "Mayor", `
-    + "\"precinct\": \"{precinct}\", \"revision\": {revision}, "
-    + "\"lower\": {lower}, \"upper\": {upper}}"
-}
-
 test "an expected total that can't be used is refused" with scenarios {
   (good, bad, reason) = each(
     ("East", "Est", `the contest has no precinct "Est"`),
@@ -495,16 +389,6 @@ test "an expected total that can't be used is refused" with scenarios {
   with_race(Race { mail: (0, 1), lines: [line] }, () => {
     expect run_command("setup feed") == refusal("feed line 3: {reason}")
   })
-}
-
-// East has 3,000 registered voters, and is expected to end with 1,800 to 2,100 ballots.
-fn countdown(lines: List<Text>) -> Race {
-  Race { lines: [expected_line("East", 1, 1800, 2100)] + lines }
-}
-
-// The outstanding ballots, and those that calls allow for, as the text has them.
-fn outstanding_line() -> Text {
-  run_command("setup feed").stdout.lines()[2].trim().trim_suffix(", and a margin of 0 votes.")
 }
 
 test "a precinct's reports count its expected total down" with scenarios {
@@ -540,12 +424,6 @@ test "a correction that withdraws ballots puts them back among the outstanding" 
   })
 }
 
-fn expect_the_same_backward(race: Race) {
-  backward = feed_lines(race).reversed().join("\n")
-  expect run_command("setup", input: backward) == run_command("setup feed")
-  expect run_command("--json setup", input: backward) == run_command("--json setup feed")
-}
-
 test "the extras are added to the estimates and the remainders together" with scenarios {
   (report, outstanding, outcome) = each(
     (even_report(1950), "20 to 200 outstanding. Calls allow for 220", no_call),
@@ -557,11 +435,6 @@ test "the extras are added to the estimates and the remainders together" with sc
     expect outstanding_line() == outstanding
     expect calls() == outcome
   })
-}
-
-// East hasn't reported, and this is its only expected total.
-fn expecting(lower: Int, upper: Int) -> Race {
-  Race { lines: [expected_line("East", 1, lower, upper)] }
 }
 
 test "an expected total covers an unreported precinct, and the floor still applies" with scenarios {
@@ -578,18 +451,6 @@ test "an expected total covers an unreported precinct, and the floor still appli
     expect outstanding_line() == outstanding
     expect calls() == no_call
   })
-}
-
-// East is final. Five more precincts haven't reported, and all but Pine have an expected total.
-// `moor` is Moor's, and `pine` is any lines about Pine.
-fn small_remainders(moor: (Int, Int), pine: List<Text>) -> Race {
-  totals = [("Dale", 10, 40), ("Hill", 60, 60), ("Lake", 0, 40), ("Moor", moor.0, moor.1)]
-  lines = totals.map(((name, lower, upper)) => expected_line(name, 1, lower, upper))
-  unreported = ["Dale", "Hill", "Lake", "Moor", "Pine"].map(name => precinct(name))
-  Race {
-    ..countdown([even_report(2000, final: true)] + lines + pine),
-    precincts: [west(), east()] + unreported,
-  }
 }
 
 test "the precincts' remainders add up" with scenarios {
@@ -735,7 +596,7 @@ test "the README's night is called with no estimate retyped" with scenarios {
     (7, "won", "20 to 50 outstanding. Calls allow for 50"),
   )
   so_far = night_feed.lines()[..lines].join("\n")
-  scenarios.run(main, autostart: false, files: [("setup", night_setup), ("feed", so_far)], () => {
+  with_files(night_setup, so_far, () => {
     expect run_command("setup feed").stdout.lines()[0] == "Mayor: {headline}"
     expect outstanding_line() == outstanding
     expect field("allowance").contains(`"raised_for":{"precincts":["West"],"registered":1500}`)
@@ -746,15 +607,10 @@ test "the README's night is called with no estimate retyped" with scenarios {
 test "the README's finished line can end its night" with scenarios {
   finished = `{"type": "finished", "contest": "Mayor", "precinct": "East", "revision": 2}`
   night = night_feed.lines()[..6].join("\n") + "\n" + finished
-  scenarios.run(main, autostart: false, files: [("setup", night_setup), ("feed", night)], () => {
+  with_files(night_setup, night, () => {
     expect field("ballots") == "2900"
     expect outstanding_line() == "20 to 50 outstanding. Calls allow for 50"
   })
-}
-
-fn finished_line(precinct: Str, revision: Int) -> Text {
-  `{"type": "finished", "contest": "Mayor", `
-    + "\"precinct\": \"{precinct}\", \"revision\": {revision}}"
 }
 
 test "a finished line calls the race, as a final report would" with scenarios {
