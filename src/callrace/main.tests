@@ -1,9 +1,7 @@
-// These tests run the real main on a simulated machine.
+// These tests run the real main on a simulated machine, and check its input and output on the demo.
+// tests/ has a file for each other subject, and their helpers are in tests/races.tests.
 import json
 import server/scenarios { CommandResult, run_command }
-import ./tests/races {
-  Race, east_is_out, expected_line, field, finished_line, outstanding_line, with_race,
-}
 
 const setup: Str = embed "../../demo/setup.json"
 const feed: Str = embed "../../demo/feed.jsonl"
@@ -92,82 +90,5 @@ test "the README's two corrections elect Hale" with scenarios {
       "  Hale       elected     2,600    2,644  1",
       "  Ito        eliminated  1,400    1,444  2",
     ]
-  })
-}
-
-test "a turnout that isn't a percentage is refused" with scenarios {
-  with_race(east_is_out(5, `"turnout_percent": ` + each("100.01", "-1")), () => {
-    expect run_command("setup feed")
-      == refusal(`setup: "margins.turnout_percent": must be 0 to 100`)
-  })
-}
-
-test "final has to be true or false" with scenarios {
-  (final, reason) = each((`"yes"`, "must be true or false"), ("null", "is null"))
-  report = `{"type": "report", "contest": "Mayor", "precinct": "East", "revision": 1, "ballots": 0,`
-    + " \"final\": {final}, \"votes\": \{\"A\": 0, \"B\": 0}}"
-  with_race(Race { mail: (0, 1), lines: [report] }, () => {
-    expect run_command("setup feed") == refusal(`feed line 3: "final": ` + reason)
-  })
-}
-
-test "an expected total that can't be used is refused" with scenarios {
-  (good, bad, reason) = each(
-    ("East", "Est", `the contest has no precinct "Est"`),
-    ("Mayor", "Judge", `there's no contest "Judge"`),
-    ("1800", "-1", `"lower": must be 0 to 10000000000`),
-    ("2100", "-1", `"upper": must be 0 to 10000000000`),
-    (`, "upper": 2100`, "", `"upper": is needed`),
-  )
-  line = expected_line("East", 1, 1800, 2100).replace(good, bad)
-  with_race(Race { mail: (0, 1), lines: [line] }, () => {
-    expect run_command("setup feed") == refusal("feed line 3: {reason}")
-  })
-}
-
-const night_setup: Str = embed "../../demo/night.json"
-const night_feed: Str = embed "../../demo/night.jsonl"
-
-test "the README's night is called with no estimate retyped" with scenarios {
-  (lines, headline, outstanding) = each(
-    (3, "not ready to call", "2,720 to 3,250 outstanding. Calls allow for 4,500"),
-    (4, "not ready to call", "1,520 to 2,050 outstanding. Calls allow for 2,400"),
-    (5, "not ready to call", "620 to 950 outstanding. Calls allow for 950"),
-    (6, "won", "20 to 250 outstanding. Calls allow for 250"),
-    (7, "won", "20 to 50 outstanding. Calls allow for 50"),
-  )
-  so_far = night_feed.lines()[..lines].join("\n")
-  with_files(night_setup, so_far, () => {
-    expect run_command("setup feed").stdout.lines()[0] == "Mayor: {headline}"
-    expect outstanding_line() == outstanding
-    expect field("allowance").contains(`"raised_for":{"precincts":["West"],"registered":1500}`)
-      == (lines == 4)
-  })
-}
-
-test "the README's finished line can end its night" with scenarios {
-  finished = `{"type": "finished", "contest": "Mayor", "precinct": "East", "revision": 2}`
-  night = night_feed.lines()[..6].join("\n") + "\n" + finished
-  with_files(night_setup, night, () => {
-    expect field("ballots") == "2900"
-    expect outstanding_line() == "20 to 50 outstanding. Calls allow for 50"
-  })
-}
-
-test "a finished line that can't be used is refused" with scenarios {
-  (good, bad, reason) = each(
-    ("East", "Est", `the contest has no precinct "Est"`),
-    ("Mayor", "Judge", `there's no contest "Judge"`),
-    (`"type": "finished", `, "", `"type": is needed`),
-    (`"contest": "Mayor", `, "", `"contest": is needed`),
-    (`"precinct": "East", `, "", `"precinct": is needed`),
-    (`, "revision": 1`, "", `"revision": is needed`),
-    ("1", "-1", `"revision": must be 0 to 10000000000`),
-    ("1", "10000000001", `"revision": must be 0 to 10000000000`),
-    ("1", `1, "final": false`, `"final": line 1: the name at column 77 isn't allowed here`),
-  )
-  line = finished_line("East", 1).replace(good, bad)
-  with_race(Race { mail: (0, 1), lines: [line] }, () => {
-    expect run_command("setup feed") == refusal("feed line 3: {reason}")
   })
 }
