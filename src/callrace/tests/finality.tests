@@ -1,9 +1,8 @@
 // How a report comes to be final, by saying so or by a finished line, and how it's reopened.
-import json
 import server/scenarios { run_command }
 import ./races {
   Race, a_wins, allowed, b_wins, calls, countdown, even_report, expect_the_same_backward, field,
-  finished_line, no_call, outstanding_line, report_line, with_race,
+  finished_line, no_call, outstanding_line, report_line, votes, with_race,
 }
 
 // Reports that say that they're final
@@ -90,8 +89,7 @@ test "a correction reopens a finished precinct, until it's marked too" with scen
   with_race(race, () => {
     expect outstanding_line() == outstanding
     expect calls() == outcome
-    expect json.parse(field("candidates")).root().items().map(each => each.at("votes").json())
-      == ["1525", "1325"]
+    expect votes() == ["1525", "1325"]
     expect_the_same_backward(race)
   })
 }

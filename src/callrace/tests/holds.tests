@@ -2,9 +2,9 @@
 import json
 import server/scenarios { run_command }
 import ./races {
-  Race, calls, countdown, east, even_report, expect_the_same_backward, expected_line, expecting,
-  field, finished_line, full_report, precinct, report_line, small_remainders, voteless_report, west,
-  with_race,
+  Race, calls, countdown, east, estimate_line, even_report, expect_the_same_backward, expected_line,
+  expecting, field, finished_line, full_report, precinct, report_line, small_remainders,
+  voteless_report, west, with_race,
 }
 
 // Reports
@@ -105,6 +105,25 @@ test "each hold that involves an expected total has its own words" with scenario
     expect field("holds") == json.encode([hold])
     expect calls() == "held: A undecided, B undecided"
     expect_the_same_backward(race)
+  })
+}
+
+// Either figure of the dispute would put the contest over its 4,500 registered voters.
+test "the check against the registered voters waits while a figure is disputed" with scenarios {
+  (mail, line, hold) = each(
+    (
+      1701,
+      estimate_line("mail", 1, 1701, 1702),
+      "The estimate for mail has different figures with revision 1.",
+    ),
+    (
+      3501,
+      expected_line("East", 1, 1800, 2101),
+      "The expected total for East has different figures with revision 1.",
+    ),
+  )
+  with_race(Race { ..countdown([line]), mail: (mail, mail) }, () => {
+    expect field("holds") == json.encode([hold])
   })
 }
 

@@ -26,7 +26,7 @@ pub fn with_race(race: Race, scene: fn()) {
   with_files(race_setup, race_feed, scene)
 }
 
-fn feed_lines(race: Race) -> List<Text> {
+pub fn feed_lines(race: Race) -> List<Text> {
   [estimate_line("mail", 1, race.mail.0, race.mail.1), race.west_report] + race.lines
 }
 
@@ -126,18 +126,20 @@ pub fn field(name: Str) -> Text {
 
 // The status and each candidate's label.
 pub fn calls() -> Text {
-  contests = json.parse(run_command("--json setup feed").stdout)
-  labels = [0, 1].map(rank => {
-    standing = contests.at("Mayor").at("candidates").item(rank)
-    "{standing.at("name").json()} {standing.at("label").json()}"
-  })
-
+  standings = json.parse(field("candidates"))
+  labels =
+    standings.root().items().map(each => "{each.at("name").json()} {each.at("label").json()}")
   "{field("status")}: {labels.join(", ")}".replace(`"`, "")
 }
 
 pub const a_wins = "won: A elected, B eliminated"
 pub const b_wins = "won: B elected, A eliminated"
 pub const no_call = "undecided: A undecided, B undecided"
+
+// The candidates' totals, from the most to the fewest.
+pub fn votes() -> List<Text> {
+  json.parse(field("candidates")).root().items().map(each => each.at("votes").json())
+}
 
 // The allowance's JSON for the ballots and the margin that calls allow for.
 pub fn allowed() -> Text {

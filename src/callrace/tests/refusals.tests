@@ -1,12 +1,24 @@
 // Setups and lines that can't be used, and what the command says of each.
 import server/scenarios { run_command }
 import ../main { refusal }
-import ./races { Race, east_is_out, expected_line, finished_line, with_race }
+import ./races {
+  Race, east_is_out, estimate_line, expected_line, finished_line, report_line, with_race,
+}
 
 test "a turnout that isn't a percentage is refused" with scenarios {
   with_race(east_is_out(5, `"turnout_percent": ` + each("100.01", "-1")), () => {
     expect run_command("setup feed")
       == refusal(`setup: "margins.turnout_percent": must be 0 to 100`)
+  })
+}
+
+test "a method or a precinct has to be the contest's, by its exact name" with scenarios {
+  (line, reason) = each(
+    (estimate_line("fax", 1, 0, 0), `the contest has no voting method "fax"`),
+    (report_line("east", 1, 700, 1300), `the contest has no precinct "east"`),
+  )
+  with_race(Race { lines: [line] }, () => {
+    expect run_command("setup feed") == refusal("feed line 3: {reason}")
   })
 }
 
