@@ -15,6 +15,7 @@ import ./src/margins
 import ./src/obstacles
 import ./src/projection
 import ./src/returns
+import ./src/sent
 
 pub fn assess(received: Returns, safety: Margins) -> Assessment {
   // What's proved of an assessment holds for the one that a caller gets.
@@ -46,7 +47,7 @@ pub type EstimateUpdate = desk.EstimateUpdate
 pub type ExpectedUpdate = desk.ExpectedUpdate
 pub type FinishedUpdate = desk.FinishedUpdate
 pub type Returns = returns.Returns
-pub type Report = returns.Report
+pub type Report = sent.Report
 pub type Estimate = returns.Estimate
 pub type Outstanding = returns.Outstanding
 pub type Unknown = returns.Unknown

@@ -1,13 +1,13 @@
 // Proves that the order of the feed's lines makes no difference to the figures behind a call, and
 // nor does the way that a report came to be final.
 import ./contest { Contest, Count, Percent }
-import ./returns { Estimate, Report, Returns }
-import ./sent { Sent }
+import ./returns { Estimate, Returns }
+import ./sent { Report, Sent }
 
 // The name is a precinct's, or for an estimate a method's.
-pub data Arrival { name: Text, revision: Count, figures: Figures }
+pub data Arrival { name: Text, revision: Count, content: Content }
 
-pub type Figures = report(Report) | estimate(Estimate) | expected(Estimate) | finished
+pub type Content = report(Report) | estimate(Estimate) | expected(Estimate) | finished
 
 // Swapping two lines that come one after the other leaves the same count, outstanding ballots,
 // empty precincts and floor, whatever came before them and whatever comes later. Any order can be
@@ -28,8 +28,8 @@ pub fn a_swap_keeps_the_figures(
   receive(edit other, b)
   receive(edit other, a)
   prove every name: Text { one.sent_report(name) == other.sent_report(name) } by {
-    if a.figures is :report(first) and b.figures is :report(second) {
-      returns.reports_come_in_any_order(
+    if a.content is :report(first) and b.content is :report(second) {
+      sent.reports_come_in_any_order(
         before.sent_report(name),
         (a.revision, first),
         (b.revision, second),
@@ -43,7 +43,7 @@ pub fn a_swap_keeps_the_figures(
     invariant every name: Text { one.estimate(name) == other.estimate(name) }
     invariant every name: Text { one.expected(name) == other.expected(name) }
 
-    if arrival.figures is :report(report) {
+    if arrival.content is :report(report) {
       proof equal_reports_stay_equal(
         one.sent_report(arrival.name),
         other.sent_report(arrival.name),
@@ -73,7 +73,7 @@ pub fn a_mark_is_as_good_as_final(
   claim result
 
   var marked = Returns(contest), retyped = Returns(contest)
-  receive(edit marked, Arrival { name: precinct, revision, figures: :finished })
+  receive(edit marked, Arrival { name: precinct, revision, content: :finished })
   for arrival in lines {
     invariant identical(marked.contest, retyped.contest)
     invariant is_retyped(marked.sent_report(precinct), retyped.sent_report(precinct), revision)
@@ -97,16 +97,17 @@ pub fn a_mark_is_as_good_as_final(
 }
 
 fn sent_as_final(arrival: Arrival, precinct: Str, revision: Count) -> Arrival {
-  :report(report) = arrival.figures else return arrival
+  :report(report) = arrival.content else return arrival
   if arrival.name != precinct or arrival.revision != revision { return arrival }
-  Arrival { ..arrival, figures: :report(Report { ..report, final: true }) }
+  Arrival { ..arrival, content: :report(Report { ..report, final: true }) }
 }
 
 // The copies differ only in `final`, and only while that revision is the latest.
-spec fn is_retyped(sent: Sent, retyped: Sent, revision: Count) -> Bool {
-  identical(retyped.as_final, sent.as_final)
-    and retyped.final
-      == if sent.final.revision() == revision { :current(revision, true) } else { sent.final }
+spec fn is_retyped(original: Sent, retyped: Sent, revision: Count) -> Bool {
+  said = original.says_final
+  identical(retyped.figures, original.figures)
+    and retyped.says_final
+      == if said.revision() == revision { :current(revision, true) } else { said }
 }
 
 fn have_the_same_figures(one: Returns, other: Returns, candidate: Str, turnout: Percent) -> Bool {
@@ -150,7 +151,7 @@ fn receive(edit received: Returns, arrival: Arrival) {
   claim identical(received.contest, old received.contest)
   claim every name: Text {
     was = (old received).sent_report(name)
-    if name == arrival.name and is_precinct and arrival.figures is :report(report) {
+    if name == arrival.name and is_precinct and arrival.content is :report(report) {
       identical(received.sent_report(name), was.after(arrival.revision, report))
     } else {
       identical(received.sent_report(name), was)
@@ -160,12 +161,12 @@ fn receive(edit received: Returns, arrival: Arrival) {
   claim every name: Text, number: Count {
     is_named = name == arrival.name and is_precinct and number == arrival.revision
     received.is_marked(name, number)
-      == ((old received).is_marked(name, number) or (is_named and arrival.figures is :finished))
+      == ((old received).is_marked(name, number) or (is_named and arrival.content is :finished))
   }
 
   claim every name: Text {
     was = (old received).expected(name)
-    if name == arrival.name and is_precinct and arrival.figures is :expected(total) {
+    if name == arrival.name and is_precinct and arrival.content is :expected(total) {
       received.expected(name) == was.after(arrival.revision, total)
     } else {
       received.expected(name) == was
@@ -175,15 +176,15 @@ fn receive(edit received: Returns, arrival: Arrival) {
   claim every name: Text {
     was = (old received).estimate(name)
     is_named = name == arrival.name and received.contest.methods.has(name)
-    if is_named and arrival.figures is :estimate(estimate) {
+    if is_named and arrival.content is :estimate(estimate) {
       received.estimate(name) == was.after(arrival.revision, estimate)
     } else {
       received.estimate(name) == was
     }
   }
 
-  Arrival { name, revision, figures } = arrival
-  match figures {
+  Arrival { name, revision, content } = arrival
+  match content {
     :report(report) => received.add_report(name, revision, report) catch _ {}
     :estimate(estimate) => received.add_estimate(name, revision, estimate) catch _ {}
     :expected(total) => received.add_expected(name, revision, total) catch _ {}

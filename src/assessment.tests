@@ -2,8 +2,9 @@ import random
 import ./contest { Base, Contest, Count, Majority, Percent, Precinct, Primary, Rule }
 import ./model
 import ./obstacles { OpenPlace }
-import ./returns { Estimate, Report }
+import ./returns { Estimate }
 import ./samples { counted, mayor, report }
+import ./sent { Report }
 
 // `counted` leaves South empty, so this keeps its voters out of the tests of other things.
 const estimates_only = Margins { turnout_percent: 0 }

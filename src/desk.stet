@@ -3,7 +3,8 @@ import json { Json }
 import ./assessment { Assessment, assess }
 import ./contest { Contest, Count }
 import ./margins { Margins }
-import ./returns { Estimate, Report, Returns, Unknown }
+import ./returns { Estimate, Returns, Unknown }
+import ./sent { Report }
 
 pub data Setup { margins: Margins, contests: Map<Text, Contest> }
 

@@ -1,6 +1,7 @@
 // Finds the gaps and contradictions that put a whole contest on hold.
 import ./contest { Contest, Count, Precinct, Total }
-import ./returns { Estimate, Report, Returns }
+import ./returns { Estimate, Returns }
+import ./sent { Report }
 
 pub type Hold =
   | precinct(name: Text, ReportFault)

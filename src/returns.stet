@@ -4,14 +4,7 @@ part lemmas/sums
 
 import ./contest { Contest, Count, Percent, Precinct, Total }
 import ./latest { Latest }
-import ./sent { Sent }
-
-// All that a precinct has counted so far, and not what it has added since its last report.
-pub data Report {
-  ballots: Count,
-  votes: Map<Text, Count>,
-  final: Bool = false,  // whether the precinct has finished counting
-}
+import ./sent { Figures, Report, Sent }
 
 // Limits on a number of ballots. A voting method's are on those that no report or expected total
 // includes. A precinct's expected total is all that its report will end with, counted yet or not.
@@ -56,26 +49,33 @@ pub fn Returns.new(take contest: Contest) -> Returns {
 pub fn Returns.report(self, precinct: Str) -> Latest<Report> {
   spec copies = @sent_report(precinct)
   claim if copies.as_sent().revision() is some(revision) and @is_marked(precinct, revision) {
-    identical(result, copies.as_final)
+    identical(result, copies.if_all_were_final())
   } else {
     identical(result, copies.as_sent())
   }
 
   sent = @reports.get(precinct) else return :missing
-  if @is_finished(precinct, sent) { sent.as_final } else { sent.as_sent() }
+  revision = sent.figures.revision() else return :missing
+  Figures { ballots, votes } = @figures_that_count(precinct, sent) else return :disputed(revision)
+  :current(revision, Report { ballots, votes, final: @counts_as_final(precinct, sent) })
+}
+
+// A report counts if its copies agree. A finished line settles a difference in `final`, and no
+// other. Returns none if the report is disputed.
+fn Returns.figures_that_count(self, precinct: Str, sent: Sent) -> read Figures? {
+  :current(revision, figures) = sent.figures else return none
+  if sent.says_final is :current(_, _) or @is_marked(precinct, revision) { figures } else { none }
+}
+
+// A report that counts is final if every copy says so, or if a finished line names its revision.
+fn Returns.counts_as_final(self, precinct: Str, sent: Sent) -> Bool {
+  :current(revision, _) = sent.figures else return false
+  sent.says_final is :current(_, true) or @is_marked(precinct, revision)
 }
 
 internal fn Returns.sent_report(self, precinct: Str) -> Sent { @reports.get(precinct) else Sent() }
 
-fn Returns.is_finished(self, precinct: Str, sent: Sent) -> Bool {
-  sent.final.revision() is some(revision) and @is_marked(precinct, revision)
-}
-
-// Whether copies that have the same figures are a report that counts.
-fn Returns.agrees_on_final(self, precinct: Str, sent: Sent) -> Bool {
-  sent.final is :current(_, _) or @is_finished(precinct, sent)
-}
-
+// Whether a finished line has come for this revision, which needn't be the latest.
 internal fn Returns.is_marked(self, precinct: Str, revision: Count) -> Bool {
   // The lookup copies the name, which a contest with no marks is spared.
   not @finished.is_empty() and @finished.has((precinct, revision))
@@ -144,7 +144,7 @@ pub fn Returns.mark_finished(edit self, precinct: Str, revision: Count) fails Un
   claim every name: Text {
     was = (old self).report(name)
     if name == precinct and succeeds and was.revision() == revision {
-      identical(@report(name), @sent_report(name).as_final)
+      identical(@report(name), @sent_report(name).if_all_were_final())
         and if was is :current(_, report) {
           identical(@report(name), :current(revision, Report { ..report, final: true }))
         }
@@ -203,12 +203,6 @@ pub fn Returns.add_expected(edit self, precinct: Str, revision: Count, total: Es
   @expected_totals[precinct] = @expected(precinct).after(revision, total)
 }
 
-// Two reports from one precinct leave the same figures in either order, and so does a repeat.
-pub proof fn reports_come_in_any_order(start: Sent, a: (Count, Report), b: (Count, Report)) {
-  claim start.after(a.0, a.1).after(b.0, b.1) == start.after(b.0, b.1).after(a.0, a.1)
-  claim start.after(a.0, a.1).after(a.0, a.1) == start.after(a.0, a.1)
-}
-
 pub proof fn estimates_come_in_any_order(
   start: Latest<Estimate>,
   a: (Count, Estimate),
@@ -218,15 +212,12 @@ pub proof fn estimates_come_in_any_order(
   claim start.after(a.0, a.1).after(a.0, a.1) == start.after(a.0, a.1)
 }
 
-fn votes_in(latest: Latest<Report>, candidate: Str) -> Count {
-  claim if latest is :current(_, report) and report.votes.has(candidate) {
-    result == report.votes[candidate]
+spec fn votes_in(latest: Latest<Report>, candidate: Str) -> Int {
+  if latest is :current(_, report) and report.votes.has(candidate) {
+    report.votes[candidate]
   } else {
-    result == 0
+    0
   }
-
-  :current(_, report) = latest else return 0
-  report.votes.get(candidate) else 0
 }
 
 spec fn ballots_in(latest: Latest<Report>) -> Int {
@@ -263,11 +254,10 @@ fn Returns.progress_in(self, precinct: Str, sent: Sent) -> Progress {
   claim result.reported == ballots_in(latest) and result.counted == counted_in(latest)
   claim result.final == is_final(latest)
 
-  :current(_, report) = sent.as_final else return Progress {}
-  if not @agrees_on_final(precinct, sent) { return Progress {} }
-  final = sent.final is :current(_, true) or @is_finished(precinct, sent)
-  counted = if final or sent.has_a_vote { report.ballots } else { 0 }
-  Progress { reported: report.ballots, counted, final }
+  figures = @figures_that_count(precinct, sent) else return Progress {}
+  final = @counts_as_final(precinct, sent)
+  counted = if final or sent.has_a_vote { figures.ballots } else { 0 }
+  Progress { reported: figures.ballots, counted, final }
 }
 
 pub spec fn Returns.exact_votes(self, candidate: Str) -> Int {
@@ -283,7 +273,8 @@ pub fn Returns.votes(self, candidate: Str) -> Total {
 
   var total = 0
   for name, sent in @reports {
-    if @agrees_on_final(name, sent) { total += votes_in(sent.as_final, candidate) }
+    figures = @figures_that_count(name, sent) else continue
+    total += figures.votes.get(candidate) else 0
   }
 
   prove total == @reports.keys().sum(name => votes_in(@report(name), candidate))
@@ -310,7 +301,7 @@ pub fn Returns.ballots(self) -> Total {
 }
 
 pub fn Returns.precincts_reporting(self) -> Size {
-  @reports.count((name, sent) => sent.as_final is :current(_, _) and @agrees_on_final(name, sent))
+  @reports.count((name, sent) => @figures_that_count(name, sent) is not none)
 }
 
 // Precincts that have registered voters, no ballots counted and no final report, in the order of
@@ -457,8 +448,8 @@ fn Returns.remainders(self) -> List<Remainder>? {
   // This spares most contests that have no expected totals a pass over their precincts.
   if @expected_totals.is_empty()
       and not @reports.any(
-        (_, sent) => sent.as_final is :current(_, report)
-          and report.ballots > 0
+        (_, sent) => sent.figures is :current(_, figures)
+          and figures.ballots > 0
           and not sent.has_a_vote
       ) {
     return []

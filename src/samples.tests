@@ -1,6 +1,7 @@
 // A small contest that the tests share.
 import ./contest { Contest, Count, Precinct, Rule }
-import ./returns { Estimate, Report, Returns }
+import ./returns { Estimate, Returns }
+import ./sent { Report }
 
 pub fn mayor(rule: Rule = :plurality) -> Contest {
   Contest {
