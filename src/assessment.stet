@@ -1,6 +1,6 @@
 // Puts the returns, the checks and the projection together into what the desk may say of a contest.
 import json { Json }
-import ./contest { Rules, Total }
+import ./contest { Rules, Total, hundred_percent }
 import ./holds { Hold }
 import ./margins { Margins }
 import ./obstacles { Obstacle }
@@ -152,12 +152,12 @@ pub spec fn most_outstanding(received: Returns, margins: Margins) -> Int {
 
 spec fn padded_estimate(received: Returns, margins: Margins) -> Int {
   upper = received.exact_upper()
-  upper + margins.extra_ballots + (upper * margins.extra_percent.units).ceil_div(10_000)
+  upper + margins.extra_ballots + (upper * margins.extra_percent.units).ceil_div(hundred_percent)
 }
 
 pub spec fn safety_margin(received: Returns, margins: Margins) -> Int {
   most_ballots = received.exact_ballots() + most_outstanding(received, margins)
-  max(margins.lead_votes, (most_ballots * margins.lead_percent.units).ceil_div(10_000))
+  max(margins.lead_votes, (most_ballots * margins.lead_percent.units).ceil_div(hundred_percent))
 }
 
 // Whether `now` projects this assessment's own figures, and the assessment says what it does.

@@ -12,6 +12,12 @@ pub type Positive = Count where it >= 1
 
 pub type Percent = Decimal(2) where 0 <= it <= 100
 
+// 100% in a Percent's `units`, which are ten-thousandths of the whole.
+pub const hundred_percent = 10_000
+
+// The spec functions use that number too, so this keeps a slip in it from fooling them.
+claim every percent: Percent { (percent == 100) == (percent.units == hundred_percent) }
+
 pub type Rule =
   | plurality           // The leaders take the seats.
   | majority(Majority)  // Leaders who meet a threshold take seats, and the rest go to a runoff.
@@ -46,7 +52,7 @@ pub fn Rules.is_enough(self, votes: Int, all_votes: i128, ballots: Int) -> Bool 
         :ballots => i128(ballots) * @votes_per_ballot
       }
 
-      share = i128(votes) * @votes_per_ballot * 10_000
+      share = i128(votes) * @votes_per_ballot * hundred_percent
       threshold = base * majority.percent.units
       if majority.inclusive { share >= threshold } else { share > threshold }
     }

@@ -2,7 +2,7 @@
 // decided once every ballot is in, and share no code with the projection that they judge.
 part lemmas/safety, lemmas/promptness
 
-import ./contest { Rules }
+import ./contest { Rules, hundred_percent }
 import ./projection { Label, Projection }
 import ./reach { can_become, most_reaching, no_more_can_reach, shortfall }
 
@@ -29,8 +29,8 @@ pub spec fn meets_threshold(rules: Rules, ending: Ending, votes: Int) -> Bool {
 spec fn is_share_enough(rules: Rules, votes: Int, all_votes: Int, ballots: Int) -> Bool {
   :majority(majority) = rules.rule else return rules.rule is :plurality
   surplus = match majority.of {
-    :votes => votes * rules.votes_per_ballot * 10_000 - all_votes * majority.percent.units
-    :ballots => votes * 10_000 - ballots * majority.percent.units
+    :votes => votes * rules.votes_per_ballot * hundred_percent - all_votes * majority.percent.units
+    :ballots => votes * hundred_percent - ballots * majority.percent.units
   }
 
   surplus > 0 or (majority.inclusive and surplus == 0)

@@ -1,5 +1,5 @@
 // The newsroom's safety margins. Percentages round up, to the safe side.
-import ./contest { Count, Percent, Total }
+import ./contest { Count, Percent, Total, hundred_percent }
 
 pub data Margins {
   // In case the upper estimates are too low, both of these are added to their sum.
@@ -32,15 +32,15 @@ internal fn Margins.too_close(self, most_ballots: Total) -> Total {
 }
 
 spec fn Margins.is_enough_padding(self, upper: Int, padded: Int) -> Bool {
-  10_000 * (padded - upper - @extra_ballots) >= upper * @extra_percent.units
+  hundred_percent * (padded - upper - @extra_ballots) >= upper * @extra_percent.units
 }
 
 spec fn Margins.is_wide_enough(self, most_ballots: Int, margin: Int) -> Bool {
-  margin >= @lead_votes and 10_000 * margin >= most_ballots * @lead_percent.units
+  margin >= @lead_votes and hundred_percent * margin >= most_ballots * @lead_percent.units
 }
 
 fn share(percent: Percent, whole: Total) -> Total {
-  whole.mul_div(percent.units, 10_000, :ceiling) else never
+  whole.mul_div(percent.units, hundred_percent, :ceiling) else never
 }
 
 expect Margins {}.padded(1000) == 1000

@@ -3,6 +3,7 @@
 part lemmas/assessing
 
 import ./assessment { Assessment, Standing, assess, is_read_from, most_outstanding, safety_margin }
+import ./contest { hundred_percent }
 import ./guarantees { Ending, could_place, outcome, seats_filled }
 import ./holds { is_consistent }
 import ./margins { Margins }
@@ -71,7 +72,7 @@ pub proof fn no_label_is_overturned_by_missing_voters(
   require -margin <= error <= margin
 
   // Part of a voter counts as a whole one.
-  require 10_000 * (added - 1) < missing_voters(received, margins)
+  require hundred_percent * (added - 1) < missing_voters(received, margins)
 
   spec label = said.candidates[rank].label
   claim label == :undecided
@@ -87,7 +88,7 @@ pub proof fn no_label_is_overturned_by_missing_voters(
 spec fn missing_voters(received: Returns, margins: Margins) -> Int {
   received.contest.precincts.keys().sum(name => {
     voters = if has_votes_in(received, name) { 0 } else { voters_in(received, name) }
-    max(10_000 * to_come_from(received, name), voters * margins.turnout_percent.units)
+    max(hundred_percent * to_come_from(received, name), voters * margins.turnout_percent.units)
   })
 }
 

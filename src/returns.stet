@@ -2,7 +2,7 @@
 // that are marked finished, and the latest estimates.
 part lemmas/sums
 
-import ./contest { Contest, Count, Percent, Precinct, Total }
+import ./contest { Contest, Count, Percent, Precinct, Total, hundred_percent }
 import ./latest { Latest }
 import ./sent { Figures, Report, Sent }
 
@@ -486,7 +486,7 @@ internal fn Returns.remaining(self) -> List<Remainder>? {
 
 // A precinct's part of the floor, in ten-thousandths of a ballot.
 pub spec fn Returns.floor_in(self, precinct: Str, turnout: Percent) -> Int {
-  remainder = 10_000 * @upper_remainder(precinct)
+  remainder = hundred_percent * @upper_remainder(precinct)
   if @is_empty(precinct) {
     max(remainder, @registered_in(precinct) * turnout.units)
   } else {
@@ -495,7 +495,7 @@ pub spec fn Returns.floor_in(self, precinct: Str, turnout: Percent) -> Int {
 }
 
 pub spec fn Returns.exact_floor(self, turnout: Percent) -> Int {
-  @contest.precincts.keys().sum(name => @floor_in(name, turnout)).ceil_div(10_000)
+  @contest.precincts.keys().sum(name => @floor_in(name, turnout)).ceil_div(hundred_percent)
 }
 
 // The ballots that a call has to allow for on account of the precincts alone: each one's upper
@@ -510,11 +510,14 @@ internal fn Returns.floor(self, turnout: Percent) -> Total? {
   for name, precinct in @contest.precincts {
     progress = @progress(name)
     (_, upper, _) = try @remainder(name, precinct, progress)
-    ten_thousandths += max(10_000 * upper, progress.voters_if_empty(precinct) * turnout.units)
+    ten_thousandths += max(
+      hundred_percent * upper,
+      progress.voters_if_empty(precinct) * turnout.units,
+    )
   }
 
   prove ten_thousandths == @contest.precincts.keys().sum(name => @floor_in(name, turnout))
-  Int(ten_thousandths.div_round(10_000, :ceiling) else never)
+  Int(ten_thousandths.div_round(hundred_percent, :ceiling) else never)
 }
 
 // The fewest and the most ballots still to be counted.
