@@ -122,7 +122,7 @@ fn have_the_same_figures(one: Returns, other: Returns, candidate: Str, turnout: 
     and one.ballots() == other.ballots()
     and one.outstanding() == other.outstanding()
     and one.empty_precincts() == other.empty_precincts()
-    and one.floor(turnout) == other.floor(turnout)
+    and one.uncounted(turnout)?.floor == other.uncounted(turnout)?.floor
 }
 
 proof fn equal_reports_leave_equal_ballots(one: Returns, other: Returns, turnout: Percent) {

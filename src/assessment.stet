@@ -5,7 +5,7 @@ import ./holds { Hold }
 import ./margins { Margins }
 import ./obstacles { Obstacle }
 import ./projection { Label, Projection }
-import ./returns { EmptyPrecincts, Outstanding, Remainder, Returns }
+import ./returns { EmptyPrecincts, Outstanding, Remainder, Returns, Uncounted }
 
 pub table Status | headline: Str {
   held           | "on hold"
@@ -116,10 +116,9 @@ pub fn assess(received: Returns, margins: Margins) -> Assessment {
 
   if not assessment.holds.is_empty() { return assessment }
 
-  estimate = received.outstanding() else panic("an unknown estimate or remainder holds the contest")
-  remaining = received.remaining() else panic("an unknown remainder holds the contest")
-  floor =
-    received.floor(margins.turnout_percent) else panic("an unknown remainder holds the contest")
+  uncounted = received.uncounted(margins.turnout_percent)
+    else panic("an unknown estimate or remainder holds the contest")
+  Uncounted { outstanding: estimate, floor, remaining } = take uncounted
   padded = margins.padded(estimate.upper)
   outstanding = max(padded, floor)
   margin = margins.too_close(assessment.ballots + outstanding)

@@ -69,7 +69,9 @@ test "outstanding ballots are unknown while a remainder is" {
 test "the floor is the empty precincts' voters at the turnout, rounded up" {
   (registered, turnout, floor) = each<(Count, Percent, Int)>((1001, 100, 1001), (497, 40, 199))
   precincts = Map<Text, Precinct>.of_pairs([("North", Precinct { registered })])
-  expect Returns(Contest { ..mayor(), precincts }).floor(turnout) == floor
+  var returns = Returns(Contest { ..mayor(), methods: ["mail"], precincts })
+  returns.add_estimate("mail", 1, Estimate { lower: 0, upper: 0 })
+  expect returns.uncounted(turnout)?.floor == floor
 }
 
 fn as_final(sent: Report) -> Report { Report { ..sent, final: true } }

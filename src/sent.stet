@@ -17,9 +17,12 @@ pub data Figures { ballots: Count, votes: Map<Text, Count> }
 pub type Sent {
   pub readonly figures: Latest<Figures> = :missing,
   pub readonly says_final: Latest<Bool> = :missing,
-  pub readonly has_a_vote: Bool = false,  // kept so that an assessment needn't search the votes
+
+  // All of the ballots if nobody has a vote, and otherwise 0. It's kept so that an assessment
+  // needn't search the votes.
+  pub readonly voteless_ballots: Count = 0,
 }
-  claim @has_a_vote == gives_a_vote(@figures)
+  claim @voteless_ballots == ballots_if_voteless(@figures)
   claim @figures.revision() == @says_final.revision()
 
 pub fn Sent.new() -> Sent { Sent {} }
@@ -51,14 +54,15 @@ pub fn Sent.after(self, revision: Count, take report: Report) -> Sent {
   Report { ballots, votes, final } = take report
   figures = @figures.after(revision, Figures { ballots, votes })
   Sent {
-    has_a_vote: gives_a_vote(figures),
+    voteless_ballots: ballots_if_voteless(figures),
     figures,
     says_final: @says_final.after(revision, final),
   }
 }
 
-fn gives_a_vote(latest: Latest<Figures>) -> Bool {
-  latest is :current(_, figures) and figures.votes.any((_, votes) => votes > 0)
+fn ballots_if_voteless(latest: Latest<Figures>) -> Count {
+  :current(_, figures) = latest else return 0
+  if figures.votes.any((_, votes) => votes > 0) { 0 } else { figures.ballots }
 }
 
 // Two reports from one precinct leave the same figures in either order, and so does a repeat.

@@ -45,8 +45,8 @@ fn Returns.progress_in(self, precinct: Str, sent: Sent) -> Progress {
 
   figures = @figures_that_count(precinct, sent) else return Progress {}
   final = @counts_as_final(precinct, sent)
-  counted = if final or sent.has_a_vote { figures.ballots } else { 0 }
-  Progress { reported: figures.ballots, counted, final }
+  turnout_only = if final { 0 } else { sent.voteless_ballots }
+  Progress { reported: figures.ballots, counted: figures.ballots - turnout_only, final }
 }
 
 pub spec fn Returns.exact_votes(self, candidate: Str) -> Int {

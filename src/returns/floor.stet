@@ -60,24 +60,8 @@ pub spec fn Returns.exact_floor(self, turnout: Percent) -> Int {
   @contest.precincts.keys().sum(name => @floor_in(name, turnout)).ceil_div(hundred_percent)
 }
 
-// The ballots that a call has to allow for on account of the precincts alone: each one's upper
-// remainder, or its voters at this turnout if it's empty and they're more. Returns none if a
-// remainder isn't known.
-internal fn Returns.floor(self, turnout: Percent) -> Total? {
-  claim (result is not none)
-    == every name, precinct in @contest.precincts { @is_remainder_known(name, precinct) }
-  claim if result is some(floor) { floor == @exact_floor(turnout) }
-
-  var ten_thousandths: i128 = 0
-  for name, precinct in @contest.precincts {
-    progress = @progress(name)
-    (_, upper, _) = try @remainder(name, precinct, progress)
-    ten_thousandths += max(
-      hundred_percent * upper,
-      progress.voters_if_empty(precinct) * turnout.units,
-    )
-  }
-
-  prove ten_thousandths == @contest.precincts.keys().sum(name => @floor_in(name, turnout))
-  Int(ten_thousandths.div_round(hundred_percent, :ceiling) else never)
+// The precinct's upper remainder, or its voters at this turnout if it's empty and they're more.
+// That's in ten-thousandths of a ballot, so that the floor is rounded just once.
+fn part_of_floor(upper_remainder: Count, voters_if_empty: Count, turnout: Percent) -> Int {
+  max(hundred_percent * upper_remainder, voters_if_empty * turnout.units)
 }

@@ -1,10 +1,62 @@
-// What each precinct has still to count.
+// Works out one precinct's remainder.
 part of returns
 
 // What a precinct has still to count: the rest of any expected total, and the ballots of a report
 // that's turnout only. It's `over` if its report has passed the upper limit, and then only its
 // registered voters limit the rest.
 pub data Remainder { precinct: Text, lower: Count, upper: Count, over: Bool }
+
+// The precinct's expected total is disputed, or it's over that and its voters aren't known.
+type UnknownRemainder {}
+
+// Returns none if the precinct has nothing still to count.
+fn Returns.remainder(self, name: Str, precinct: Precinct, progress: Progress) -> Remainder?
+    fails UnknownRemainder {
+  proved require @contest.precincts.get(name) == precinct and progress == @progress(name)
+  claim fails == not @is_remainder_known(name, precinct)
+  claim if succeeds {
+    if result is some(found) {
+      found.precinct == name and @is_exact(found)
+    } else {
+      @lower_remainder(name) == 0 and @upper_remainder(name) == 0
+    }
+  }
+
+  Progress { reported, counted, final } = progress
+  if final { return none }
+
+  // The limits on what its report will end with.
+  var fewest = reported, most = reported, over = false
+  match @expected(name) {
+    :missing => {}
+    :disputed(_) => fail UnknownRemainder {}
+    :current(_, total) if reported <= total.upper => {
+      fewest = max(reported, total.lower)
+      most = total.upper
+    }
+
+    // A report that's above the registered voters has none left to come, and holds the contest.
+    :current(_, _) => {
+      most = max(reported, precinct.registered else fail UnknownRemainder {})
+      over = true
+    }
+  }
+
+  if fewest == counted and most == counted { return none }
+  Remainder { precinct: name, lower: fewest - counted, upper: most - counted, over }
+}
+
+// A remainder comes only of an expected total, or of ballots without votes. This is much quicker to
+// ask than to look each precinct up.
+fn Returns.may_have_remainders(self) -> Bool {
+  claim result or every name: Text {
+    @expected(name) is :missing and turnout_only_in(@report(name)) == 0
+  }
+
+  not @expected_totals.is_empty() or @reports.any((_, sent) => sent.voteless_ballots > 0)
+}
+
+// The rest is for claims, and says apart from the code what a remainder is.
 
 spec fn Returns.is_counting_down(self, precinct: Str) -> Bool {
   @expected(precinct) is not :missing and not is_final(@report(precinct))
@@ -41,80 +93,14 @@ spec fn Returns.is_remainder_known(self, name: Str, precinct: Precinct) -> Bool 
       and (precinct.registered is not none or not @is_over(name)))
 }
 
+spec fn Returns.are_remainders_known(self) -> Bool {
+  every name, precinct in @contest.precincts { @is_remainder_known(name, precinct) }
+}
+
 spec fn Returns.is_exact(self, shown: Remainder) -> Bool {
   shown.lower == @lower_remainder(shown.precinct)
     and shown.upper == @upper_remainder(shown.precinct)
     and shown.over == @is_over(shown.precinct)
-}
-
-// The limits, which are 0 if the precinct has no remainder, and whether it's over. Returns none if
-// they aren't known.
-fn Returns.remainder(
-  self,
-  name: Str,
-  precinct: Precinct,
-  progress: Progress,
-) -> (Count, Count, Bool)? {
-  proved require @contest.precincts.get(name) == precinct and progress == @progress(name)
-  claim (result is not none) == @is_remainder_known(name, precinct)
-  claim if result is some((lower, upper, over)) {
-    lower == @lower_remainder(name)
-      and upper == @upper_remainder(name)
-      and (progress.final or over == @is_over(name))
-  }
-
-  Progress { reported, counted, final } = progress
-  if final { return (0, 0, false) }
-
-  // The limits on what its report will end with.
-  (fewest, most, over) = match @expected(name) {
-    :missing => (reported, reported, false)
-    :disputed(_) => return none
-    :current(_, total) if reported <= total.upper =>
-      (max(reported, total.lower), total.upper, false)
-
-    // A report that's above the registered voters has none left to come, and holds the contest.
-    :current(_, _) => (reported, max(reported, try precinct.registered), true)
-  }
-
-  (fewest - counted, most - counted, over)
-}
-
-// The remainders of the precincts that have one, in the order of the setup. Returns none if one of
-// them isn't known.
-fn Returns.remainders(self) -> List<Remainder>? {
-  claim (result is not none)
-    == every name, precinct in @contest.precincts { @is_remainder_known(name, precinct) }
-
-  claim if result is some(found) {
-    found.sum(each => each.lower) == @contest.precincts.keys().sum(name => @lower_remainder(name))
-      and found.sum(each => each.upper)
-        == @contest.precincts.keys().sum(name => @upper_remainder(name))
-  }
-
-  claim if result is some(found) {
-    found.filter(each => each.upper > 0).map(each => each.precinct)
-        == @contest.precincts.keys().filter(name => @upper_remainder(name) > 0)
-      and found.all(each => @is_exact(each))
-  }
-
-  // This spares most contests that have no expected totals a pass over their precincts.
-  if @expected_totals.is_empty()
-      and not @reports.any(
-        (_, sent) => sent.figures is :current(_, figures)
-          and figures.ballots > 0
-          and not sent.has_a_vote
-      ) {
-    return []
-  }
-
-  var found = List<Remainder>()
-  for name, precinct in @contest.precincts {
-    (lower, upper, over) = try @remainder(name, precinct, @progress(name))
-    if lower > 0 or upper > 0 { found.push(Remainder { precinct: name, lower, upper, over }) }
-  }
-
-  found
 }
 
 // Whether `listed` has each precinct with an upper remainder once, with its own figures and with
@@ -124,15 +110,4 @@ pub spec fn Returns.lists_remaining(self, listed: [Remainder]) -> Bool {
   is_permutation(listed.map(each => each.precinct), unfinished)
     and listed.all(each => @is_exact(each))
     and every at in 1..listed.size { listed[at - 1].upper >= listed[at].upper }
-}
-
-// The precincts that may have more ballots to count, from the most to the fewest. Ties keep the
-// order of the setup.
-internal fn Returns.remaining(self) -> List<Remainder>? {
-  claim if result is some(listed) { @lists_remaining(listed) }
-
-  var found = try @remainders()
-  found.retain(each => each.upper > 0)
-  found.sort_by(each => -each.upper)
-  found
 }
