@@ -4,7 +4,7 @@
 part returns/counted, returns/remainders, returns/floor, returns/outstanding, lemmas/sums
 
 import ./contest { Contest, Count, Percent, Precinct, Total, hundred_percent }
-import ./latest { Latest }
+import ./latest { Latest, a_repeat_is_ignored, order_is_ignored }
 import ./sent { Figures, Report, Sent }
 
 // Limits on a number of ballots. A voting method's are on those that no report or expected total
@@ -179,6 +179,11 @@ pub fn Returns.add_estimate(edit self, method: Str, revision: Count, estimate: E
   claim every name: Text { identical(@sent_report(name), (old self).sent_report(name)) }
   claim every precinct: Text { @expected(precinct) == (old self).expected(precinct) }
 
+  // A generic lemma is proved only for the types that it's used with. These uses have both proved
+  // for an Estimate, which is also what an expected total is.
+  proof a_repeat_is_ignored(@estimate(method), revision, estimate)
+  proof order_is_ignored(@estimate(method), (revision, estimate), (revision, estimate))
+
   if not @contest.methods.has(method) { fail Unknown.method(method) }
   @estimates[method] = @estimate(method).after(revision, estimate)
 }
@@ -202,13 +207,4 @@ pub fn Returns.add_expected(edit self, precinct: Str, revision: Count, total: Es
 
   if not @contest.precincts.has(precinct) { fail Unknown.precinct(precinct) }
   @expected_totals[precinct] = @expected(precinct).after(revision, total)
-}
-
-pub proof fn estimates_come_in_any_order(
-  start: Latest<Estimate>,
-  a: (Count, Estimate),
-  b: (Count, Estimate),
-) {
-  claim start.after(a.0, a.1).after(b.0, b.1) == start.after(b.0, b.1).after(a.0, a.1)
-  claim start.after(a.0, a.1).after(a.0, a.1) == start.after(a.0, a.1)
 }
