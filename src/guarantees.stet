@@ -9,7 +9,7 @@ import ./reach { can_become, most_reaching, no_more_can_reach, shortfall }
 // One way that the count could end.
 pub spec data Ending { votes: List<Int>, ballots: Int }
 
-pub spec fn is_possible(now: Projection, ending: Ending) -> Bool {
+pub spec fn is_possible_ending(now: Projection, ending: Ending) -> Bool {
   added = ending.ballots - now.ballots
   0 <= added <= now.outstanding
     and can_become(now.votes, ending.votes, added, now.rules.votes_per_ballot)
@@ -66,7 +66,7 @@ pub proof fn no_call_is_overturned(
   place: Int,
   error: Int,
 ) {
-  require is_possible(now, ending), could_place(ending, rank, now.margin, place)
+  require is_possible_ending(now, ending), could_place(ending, rank, now.margin, place)
   require -now.margin <= error <= now.margin
   claim now.label(rank) == :undecided
     or now.label(rank) == outcome(now.rules, ending, rank, place, error)
@@ -94,7 +94,7 @@ pub proof fn no_winner_is_kept_waiting(now: Projection, rank: Size) {
 }
 
 spec fn denies_seat(now: Projection, rank: Int, ending: Ending) -> Bool {
-  is_possible(now, ending) and loses(now.rules, ending, rank, now.margin)
+  is_possible_ending(now, ending) and loses(now.rules, ending, rank, now.margin)
 }
 
 pub spec fn loses(rules: Rules, ending: Ending, rank: Int, margin: Int) -> Bool {
@@ -114,7 +114,7 @@ pub spec fn wins(rules: Rules, ending: Ending, rank: Int, margin: Int) -> Bool {
 // Fewer rivals than there are seats can finish ahead of a named winner, level, or within the
 // margin.
 pub proof fn a_winner_is_never_caught(now: Projection, rank: Size, ending: Ending) {
-  require is_possible(now, ending), rank < now.votes.size
+  require is_possible_ending(now, ending), rank < now.votes.size
 
   spec close_or_ahead = ending.votes.count(total => total >= ending.votes[rank] - now.margin)
   claim if now.label(rank) == :elected { close_or_ahead <= now.rules.seats }
@@ -130,7 +130,7 @@ pub proof fn winners_fit_the_seats(now: Projection, rank: Size) {
 
 // If a tie could leave a candidate's fate to the drawing of lots, they're undecided.
 pub proof fn a_deciding_tie_is_undecided(now: Projection, rank: Size, ending: Ending) {
-  require is_possible(now, ending), rank < now.votes.size
+  require is_possible_ending(now, ending), rank < now.votes.size
 
   spec lucky = 1 + ending.votes.count(total => total > ending.votes[rank])
   spec unlucky = ending.votes.count(total => total >= ending.votes[rank])

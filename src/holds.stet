@@ -94,7 +94,7 @@ spec fn is_accounted_for(received: Returns, name: Str, precinct: Precinct) -> Bo
   match received.report(name) {
     :missing => received.expected(name) is not :missing or received.estimated_upper() > 0
     :disputed(_) => false
-    :current(_, report) => is_possible(received.contest, precinct, report)
+    :current(_, report) => could_be_true(received.contest, precinct, report)
   }
 }
 
@@ -118,7 +118,7 @@ spec fn fits_the_electorate(received: Returns) -> Bool {
       <= precincts.sum(precinct => precinct.registered else 0)
 }
 
-spec fn is_possible(contest: Contest, precinct: Precinct, report: Report) -> Bool {
+spec fn could_be_true(contest: Contest, precinct: Precinct, report: Report) -> Bool {
   (every name in contest.candidates { report.votes.has(name) })
     and (every name, votes in report.votes {
       contest.candidates.has(name) and votes <= report.ballots
@@ -141,7 +141,7 @@ fn estimate_fault(received: Returns, method: Str) -> EstimateFault? {
 }
 
 fn report_faults(contest: Contest, precinct: Precinct, report: Report) -> List<ReportFault> {
-  claim result.is_empty() == is_possible(contest, precinct, report)
+  claim result.is_empty() == could_be_true(contest, precinct, report)
 
   var faults = List<ReportFault>()
   for at, candidate in contest.candidates {

@@ -2,7 +2,8 @@
 import ./contest { Count, Percent, Total, hundred_percent }
 
 pub data Margins {
-  // In case the upper estimates are too low, both of these are added to their sum.
+  // In case the methods' upper estimates and the precincts' upper remainders are too low, both of
+  // these are added to the sum of them all.
   extra_ballots: Count = 0,
   extra_percent: Percent = 0,  // of that sum
 
@@ -10,12 +11,13 @@ pub data Margins {
   lead_votes: Count = 0,
   lead_percent: Percent = 0,  // of the most ballots that the contest could end with
 
-  // In case the estimates leave out the precincts that have no ballots counted, this is the highest
-  // turnout to allow for in them.
+  // In case the estimates and the remainders leave out voters of the precincts that are empty, this
+  // is the highest turnout to allow for in those.
   turnout_percent: Percent = 100,
 }
 
-// The outstanding ballots that a call has to allow for on account of the desk's estimates.
+// Adds both extras to `upper`, which is the sum of the upper estimates and the upper remainders. A
+// call has to allow for at least that many ballots.
 internal fn Margins.padded(self, upper: Total) -> Total {
   // It's enough, and one ballot fewer wouldn't be, so no call waits longer than the newsroom asked.
   claim @is_enough_padding(upper, result) and not @is_enough_padding(upper, result - 1)

@@ -2,7 +2,7 @@
 part lemmas/reasons
 
 import ./contest { Total }
-import ./guarantees { Ending, is_possible, meets_threshold }
+import ./guarantees { Ending, is_possible_ending, meets_threshold }
 import ./projection { Projection }
 import ./reach { most_reaching }
 
@@ -103,7 +103,7 @@ pub spec fn secures(now: Projection, rank: Int, gained: Int) -> Bool {
 }
 
 pub spec fn falls_short(now: Projection, rank: Int, gained: Int, ending: Ending) -> Bool {
-  is_possible(now, ending)
+  is_possible_ending(now, ending)
     and 0 <= rank < now.votes.size
     and ending.votes[rank] >= now.votes[rank] + gained
     and not meets_threshold(now.rules, ending, ending.votes[rank] - now.margin)
@@ -112,7 +112,7 @@ pub spec fn falls_short(now: Projection, rank: Int, gained: Int, ending: Ending)
 // Whether some ending elects the candidate, if ties and the margin go their way.
 pub spec fn can_win(now: Projection, rank: Int) -> Bool {
   any ending: Ending {
-    is_possible(now, ending) and guarantees.wins(now.rules, ending, rank, now.margin)
+    is_possible_ending(now, ending) and guarantees.wins(now.rules, ending, rank, now.margin)
   }
 }
 

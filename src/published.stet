@@ -55,7 +55,7 @@ pub proof fn no_label_is_overturned(
 // Whatever the desk's estimates say, no call is made that could be overturned by the ballots that
 // were reported without votes, the rest of the unfinished precincts' ballots, and the voters of
 // those that have no votes in, all together, if they turn out as the newsroom says that they may.
-pub proof fn no_label_is_overturned_by_missing_voters(
+pub proof fn no_label_is_overturned_by_remainders_and_empty_precincts(
   received: Returns,
   margins: Margins,
   ending: Ending,
@@ -72,20 +72,20 @@ pub proof fn no_label_is_overturned_by_missing_voters(
   require -margin <= error <= margin
 
   // Part of a voter counts as a whole one.
-  require hundred_percent * (added - 1) < missing_voters(received, margins)
+  require hundred_percent * (added - 1) < remainders_and_empty_voters(received, margins)
 
   spec label = said.candidates[rank].label
   claim label == :undecided
     or label == outcome(received.contest.rules(), ending, rank, place, error)
 
   votes_to_come_are_the_remainders(received)
-  the_floor_covers_missing_voters(received, margins)
+  the_floor_covers_remainders_and_empty_voters(received, margins)
   no_label_is_overturned(received, margins, ending, rank, place, error)
 }
 
 // In ten-thousandths of a voter. Each precinct is taken once, since its ballots that are to come
 // were cast by its own voters.
-spec fn missing_voters(received: Returns, margins: Margins) -> Int {
+spec fn remainders_and_empty_voters(received: Returns, margins: Margins) -> Int {
   received.contest.precincts.keys().sum(name => {
     voters = if has_votes_in(received, name) { 0 } else { voters_in(received, name) }
     max(hundred_percent * to_come_from(received, name), voters * margins.turnout_percent.units)
@@ -95,7 +95,7 @@ spec fn missing_voters(received: Returns, margins: Margins) -> Int {
 // No call is made that could be overturned by the votes that are still to come: those on the
 // ballots that were reported without any, on the rest of each unfinished precinct's, and on the
 // methods' upper estimates, all together. The returns may have had any corrections.
-pub proof fn no_label_is_overturned_by_votes_to_come(
+pub proof fn no_label_is_overturned_by_remainders_and_estimates(
   received: Returns,
   margins: Margins,
   ending: Ending,

@@ -91,10 +91,11 @@ proof fn votes_to_come_are_the_remainders(received: Returns) {
 }
 
 // They differ only for a report with votes and no ballots, which is empty and holds the contest.
-proof fn the_floor_covers_missing_voters(received: Returns, margins: Margins) {
+proof fn the_floor_covers_remainders_and_empty_voters(received: Returns, margins: Margins) {
   spec turnout = margins.turnout_percent
-  claim missing_voters(received, margins) <= hundred_percent * received.exact_floor(turnout)
+  claim remainders_and_empty_voters(received, margins)
+    <= hundred_percent * received.exact_floor(turnout)
 
-  prove missing_voters(received, margins)
+  prove remainders_and_empty_voters(received, margins)
     <= received.contest.precincts.keys().sum(name => received.floor_in(name, turnout))
 }

@@ -15,7 +15,7 @@ proof fn catching_up_is_worst_for_place(now: Projection, rank: Size) {
   require rank < now.votes.size
 
   spec ending = rivals_catch_up(now, rank)
-  claim is_possible(now, ending) and ending.votes[rank] == now.votes[rank]
+  claim is_possible_ending(now, ending) and ending.votes[rank] == now.votes[rank]
   claim ending.votes.count(total => total >= now.votes[rank] - now.margin) >= now.worst_place(rank)
 
   target = now.votes[rank] - now.margin
@@ -68,7 +68,7 @@ proof fn taking_all_is_worst_for_share(now: Projection, rank: Size) {
   require rank < now.votes.size
 
   spec ending = rivals_take_all(now, rank)
-  claim is_possible(now, ending) and ending.votes[rank] == now.votes[rank]
+  claim is_possible_ending(now, ending) and ending.votes[rank] == now.votes[rank]
   claim now.must_have_enough(now.votes[rank])
     == meets_threshold(now.rules, ending, now.votes[rank] - now.margin)
 

@@ -115,7 +115,7 @@ proof fn taking_the_rest_is_possible(now: Projection, rank: Size, gained: Total)
   require rank < now.votes.size, gained <= now.outstanding
 
   spec ending = rivals_take_the_rest(now, rank, gained)
-  claim is_possible(now, ending) and ending.votes[rank] == now.votes[rank] + gained
+  claim is_possible_ending(now, ending) and ending.votes[rank] == now.votes[rank] + gained
   claim ending.votes.sum() == now.all_votes + most_added(now, gained)
 
   dealing_adds_up(now.votes, rank, gained, most_added(now, gained) - gained, now.outstanding)
@@ -152,5 +152,5 @@ proof fn may_be_elected_is_exact(now: Projection, rank: Size) {
   guarantees.is_enough_is_exact(now.rules, most + now.margin, votes.sum(), best.ballots)
 
   // This is the ending that `can_win` asks for.
-  prove is_possible(now, best) and guarantees.wins(now.rules, best, rank, now.margin)
+  prove is_possible_ending(now, best) and guarantees.wins(now.rules, best, rank, now.margin)
 }

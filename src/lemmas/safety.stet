@@ -7,7 +7,7 @@ proof fn runoff_shrinks(rules: Rules, fewer: Int, more: Int) {
 }
 
 pub proof fn places_are_bounded(now: Projection, rank: Size, ending: Ending, place: Int) {
-  require is_possible(now, ending), could_place(ending, rank, now.margin, place)
+  require is_possible_ending(now, ending), could_place(ending, rank, now.margin, place)
   claim now.best_place(rank) <= place <= now.worst_place(rank)
 
   no_more_can_reach(
@@ -20,7 +20,7 @@ pub proof fn places_are_bounded(now: Projection, rank: Size, ending: Ending, pla
 }
 
 proof fn threshold_is_bounded(now: Projection, rank: Size, ending: Ending, error: Int) {
-  require is_possible(now, ending), rank < now.votes.size, -now.margin <= error <= now.margin
+  require is_possible_ending(now, ending), rank < now.votes.size, -now.margin <= error <= now.margin
 
   spec meets = meets_threshold(now.rules, ending, ending.votes[rank] + error)
   claim if now.must_have_enough(now.votes[rank]) { meets }
@@ -88,7 +88,7 @@ pub proof fn rivals_gain(votes: [Int], final: [Int], added: Int, rank: Int, n: I
 }
 
 pub proof fn filled_is_bounded(now: Projection, ending: Ending, error: Int) {
-  require is_possible(now, ending), -now.margin <= error <= now.margin
+  require is_possible_ending(now, ending), -now.margin <= error <= now.margin
 
   spec meeting = ending.votes.count(total => meets_threshold(now.rules, ending, total + error))
   claim now.fewest_filled() <= min(now.rules.seats, meeting) <= now.most_filled()
