@@ -6,11 +6,8 @@ import ./returns { Estimate }
 import ./samples { counted, mayor, report }
 import ./sent { Report }
 
-// `counted` leaves South empty, so this keeps its voters out of the tests of other things.
-const estimates_only = Margins { turnout_percent: 0 }
-
-fn summary(returns: Returns, margins: Margins = estimates_only) -> Text {
-  assessment = assess(returns, margins)
+fn summary(returns: Returns) -> Text {
+  assessment = assess(returns, Margins {})
   labels = assessment.candidates.map(standing => "{standing.name} {standing.label.name}")
   "{assessment.status.name}: {labels.join(", ")}"
 }
@@ -18,7 +15,7 @@ fn summary(returns: Returns, margins: Margins = estimates_only) -> Text {
 test "candidates are ranked, labeled and bounded" {
   returns = counted(mayor(), report(10, 300, 200), 99)
   expect summary(returns) == "won: Bo elected, Cy eliminated, Ann eliminated"
-  expect assess(returns, estimates_only).candidates[2].finish
+  expect assess(returns, Margins {}).candidates[2].finish
     == Finish { most_votes: 109, best_place: 3, worst_place: 3 }
 }
 
@@ -26,7 +23,7 @@ test "a correction can take a call back" {
   var returns = counted(mayor(), report(300, 200, 10), 99)
   returns.add_report("North", 2, report(290, 210, 10))
   expect summary(returns) == "undecided: Ann undecided, Bo undecided, Cy eliminated"
-  expect assess(returns, estimates_only).candidates[1].obstacles
+  expect assess(returns, Margins {}).candidates[1].obstacles
     == [:open_place(OpenPlace { place: 1, rival: "Ann", lead: -80, doubt: :reversal })]
 }
 
@@ -34,7 +31,7 @@ test "a contradiction holds even a landslide" {
   var returns = counted(mayor(), report(900, 2, 1), 0)
   returns.add_report("South", 2, Report { ..report(1, 1, 1), ballots: 2 })
   expect summary(returns) == "held: Ann undecided, Bo undecided, Cy undecided"
-  expect assess(returns, estimates_only).candidates.all(standing => standing.finish is none)
+  expect assess(returns, Margins {}).candidates.all(standing => standing.finish is none)
 }
 
 test "each margin can delay a call" {
@@ -45,12 +42,13 @@ test "each margin can delay a call" {
     (Margins { lead_votes: 99 }, Margins { lead_votes: 100 }),
     (Margins { lead_percent: 9.9 }, Margins { lead_percent: 9.91 }),
   )
-  expect assess(returns, Margins { ..enough, turnout_percent: 0 }).status == :won
-  expect assess(returns, Margins { ..too_much, turnout_percent: 0 }).status == :undecided
+  expect assess(returns, enough).status == :won
+  expect assess(returns, too_much).status == :undecided
 }
 
 test "an empty precinct delays a call by default, and less at a lower turnout" {
-  returns = counted(mayor(), report(550, 350, 0), 100)
+  var returns = counted(mayor(), report(550, 350, 0), 100)
+  returns.add_report("South", 2, report(0, 0, 0))
   expect assess(returns, Margins {}).allowance?.outstanding == 500
   expect assess(returns, Margins { turnout_percent: 39.8 }).status == :won
   expect assess(returns, Margins { turnout_percent: 39.81 }).status == :undecided
@@ -71,7 +69,7 @@ test "a runoff can be certain before its field is" {
     == "runoff_certain: Ann advancing, Bo undecided, Cy undecided"
   expect summary(counted(majority, report(40, 31, 29), 1))
     == "field_set: Ann advancing, Bo advancing, Cy eliminated"
-  expect assess(counted(mayor(:primary(Primary {})), report(40, 31, 29), 2), estimates_only).status
+  expect assess(counted(mayor(:primary(Primary {})), report(40, 31, 29), 2), Margins {}).status
     == :undecided
 }
 
@@ -80,7 +78,7 @@ test "with several seats, a runoff can be certain before the status says so" {
   contest = Contest { ..mayor(:majority(Majority {})), seats: 2, votes_per_ballot: 1 }
   ends = model.endings(model.Tally { votes: [50, 50, 0], ballots: 100 }, 1, 1)
   expect model.agreed_status(contest.rules(), ends, 0) == :runoff_certain
-  expect assess(counted(contest, report(50, 50, 0), 1), estimates_only).status == :undecided
+  expect assess(counted(contest, report(50, 50, 0), 1), Margins {}).status == :undecided
 }
 
 test "with more seats than candidates, everyone wins" {

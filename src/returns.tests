@@ -77,7 +77,9 @@ test "the floor is the empty precincts' voters at the turnout, rounded up" {
 fn as_final(sent: Report) -> Report { Report { ..sent, final: true } }
 
 test "a finished report is final, until a higher revision reopens the precinct" {
-  var returns = counted(mayor(), report(3, 2, 1), 0)
+  var returns = Returns(mayor())
+  returns.add_report("North", 1, report(3, 2, 1))
+  returns.add_report("South", 1, report(0, 0, 0))
   returns.mark_finished("North", 1)
   expect returns.report("North") == :current(1, as_final(report(3, 2, 1)))
   expect returns.report("South") == :current(1, report(0, 0, 0))

@@ -21,11 +21,12 @@ pub fn report(ann: Count, bo: Count, cy: Count) -> Report {
   Report { ballots: ann + bo + cy, votes: Map.of_pairs([("Ann", ann), ("Bo", bo), ("Cy", cy)]) }
 }
 
-// Both precincts are in, North with these votes and South with none, and only mail is outstanding.
+// Both precincts are in, and only mail is outstanding. North has these votes, and South has
+// finished with no ballots.
 pub fn counted(take contest: Contest, north: Report, mail: Count) -> Returns {
   var returns = Returns(contest)
   returns.add_report("North", 1, north)
-  returns.add_report("South", 1, report(0, 0, 0))
+  returns.add_report("South", 1, Report { ..report(0, 0, 0), final: true })
   returns.add_estimate("mail", 1, Estimate { lower: 0, upper: mail })
   returns.add_estimate("in person", 1, Estimate { lower: 0, upper: 0 })
   returns
