@@ -86,6 +86,37 @@ test "with more seats than candidates, everyone wins" {
     == "won: Ann elected, Bo elected, Cy elected"
 }
 
+// Compares the votes, the labels and the status with the model's. `start` has the candidates in the
+// order of the setup. With one seat and one vote on a ballot, no call may be late.
+fn expect_modeled_calls(
+  assessment: Assessment,
+  contest: Contest,
+  start: model.Tally,
+  outstanding: Int,
+  margin: Int,
+) {
+  rules = contest.rules()
+  ends = model.endings(start, outstanding, rules.votes_per_ballot)
+  var is_any_late = false
+  for at, name in contest.candidates {
+    standing =
+      assessment.candidates.first_where(each => each.name == name) else panic("everyone is listed")
+    expected = model.agreed_label(rules, ends, at, margin)
+    is_late = standing.label == :undecided and model.may_be_late(rules, outstanding, expected)
+    expect standing.votes == start.votes[at]
+    expect standing.finish?.most_votes == start.votes[at] + outstanding
+    expect standing.label == expected or is_late
+    is_any_late = is_any_late or is_late
+  }
+
+  // A late label keeps the status waiting too.
+  status = model.agreed_status(rules, ends, margin)
+  may_wait = status == :runoff_certain and rules.seats > 1 and outstanding > 0
+  expect assessment.status == status
+    or (may_wait and assessment.status == :undecided)
+    or (is_any_late and status == :field_set and assessment.status is :runoff_certain | :undecided)
+}
+
 type Few = Int where 0 <= it <= 6
 type Pair = Int where 0 <= it <= 2
 
@@ -127,13 +158,8 @@ test "a single seat is labeled as the model says, whenever the corrected report 
     (south.turnout_only(), if south.counted() == 0 { 500 } else { 0 }),
   ])
   upper = mail + in_person + north.turnout_only() + south.turnout_only()
-  ends = model.endings(start, max(upper, floor), 1)
-  standings = assess(returns, Margins { lead_votes: margin, turnout_percent }).candidates
-  for at, name in contest.candidates {
-    standing = standings.first_where(each => each.name == name) else panic("everyone is listed")
-    expect standing.votes == votes[at]
-    expect standing.label == model.agreed_label(contest.rules(), ends, at, margin)
-  }
+  assessment = assess(returns, Margins { lead_votes: margin, turnout_percent })
+  expect_modeled_calls(assessment, contest, start, max(upper, floor), margin)
 }
 
 type OneToThree = Int where 1 <= it <= 3
@@ -200,24 +226,7 @@ fn expect_as_modeled(
   most = upper + turnout_only
   outstanding = most + margins.extra_ballots + at_least(margins.extra_percent, most)
   margin = max(margins.lead_votes, at_least(margins.lead_percent, start.ballots + outstanding))
-  ends = model.endings(start, outstanding, rules.votes_per_ballot)
-  var is_any_late = false
-  for at, name in contest.candidates {
-    standing =
-      assessment.candidates.first_where(each => each.name == name) else panic("everyone is listed")
-    expected = model.agreed_label(rules, ends, at, margin)
-    is_late = standing.label == :undecided and model.may_be_late(rules, outstanding, expected)
-    expect standing.votes == votes[at]
-    expect standing.label == expected or is_late
-    is_any_late = is_any_late or is_late
-  }
-
-  // A late label keeps the status waiting too.
-  status = model.agreed_status(rules, ends, margin)
-  may_wait = status == :runoff_certain and rules.seats > 1 and outstanding > 0
-  expect assessment.status == status
-    or (may_wait and assessment.status == :undecided)
-    or (is_any_late and status == :field_set and assessment.status is :runoff_certain | :undecided)
+  expect_modeled_calls(assessment, contest, start, outstanding, margin)
 }
 
 test "any contest, with any margins, gets the model's labels and status" (
@@ -321,15 +330,8 @@ test "calls allow for the voters of any precincts that have nothing counted" (
   remaining: List<Remainder> = if waiting > 0 { [remainder] } else { [] }
   expect assessment.allowance == Allowance { estimate, outstanding, margin, remaining, raised_for }
 
-  rules = returns.contest.rules()
-  ends = model.endings(model.Tally { votes, ballots }, outstanding, 1)
-  expect assessment.status == model.agreed_status(rules, ends, margin)
-  for at, name in returns.contest.candidates {
-    standing =
-      assessment.candidates.first_where(each => each.name == name) else panic("everyone is listed")
-    expect standing.label == model.agreed_label(rules, ends, at, margin)
-    expect standing.finish?.most_votes == votes[at] + outstanding
-  }
+  start = model.Tally { votes, ballots }
+  expect_modeled_calls(assessment, returns.contest, start, outstanding, margin)
 }
 
 type Three = Int where 0 <= it <= 3
@@ -507,14 +509,8 @@ test "any night of expected totals and corrections gets the model's answer, in a
 
   votes: List<Int> = [north.ann + ann, north.bo + bo, north.cy]
   margin = at_least(margins.lead_percent, ballots + outstanding)
-  rules = returns.contest.rules()
-  ends = model.endings(model.Tally { votes, ballots }, outstanding, 1)
-  expect assessment.status == model.agreed_status(rules, ends, margin)
-  for at, name in returns.contest.candidates {
-    standing =
-      assessment.candidates.first_where(each => each.name == name) else panic("everyone is listed")
-    expect standing.label == model.agreed_label(rules, ends, at, margin)
-  }
+  start = model.Tally { votes, ballots }
+  expect_modeled_calls(assessment, returns.contest, start, outstanding, margin)
 }
 
 // What a small precinct sends, and the revisions that the desk marks. Two reports may share one.
