@@ -1,34 +1,94 @@
 # Ready to Call the Race
 
-Tells a newsroom when election returns meet its standard for naming a winner or a runoff. It checks
-the returns for contradictions, bounds each candidate's finish, labels them **elected**,
-**advancing**, **eliminated** or **undecided**, and says what still prevents a call. It's a Stet
-library with a small command.
+This program tells a newsroom when election returns meet its standard for naming a winner or a runoff.
+You give it the contests, the precincts' counts, and limits on the ballots that are still uncounted. It
+checks the returns for contradictions, labels each candidate **elected**, **advancing**, **eliminated** or
+**undecided**, and says what still prevents a call. It's a Stet library with a small command.
 
-## The command
+It's proved that no label can be overturned by the ballots that it allows for. Whether the real count
+stays within that many depends on the limits that you give it. So read [What's proved, and what's only
+tested](#whats-proved-and-whats-only-tested) and [Limits](#limits) before you publish a call.
+
+## Running an election night
+Build the command from this folder:
 
     stet build src/callrace/main.stet -o tmp/callrace
+
+It reads two things. The *setup* describes the contests and the newsroom's safety margins. The *feed* has
+a line of JSON for each piece of news. Add lines to the feed as the night goes on, and run the command
+again whenever you want the labels.
+
+[demo/night.json](demo/night.json) sets up a race for mayor between A and B, in two precincts. West has
+1,500 registered voters, and East has 3,000. [demo/night.jsonl](demo/night.jsonl) is the night's feed:
+
+    {"type": "estimate", "contest": "Mayor", "method": "mail", "revision": 1, "lower": 20, "upper": 50}
+    {"type": "expected", "contest": "Mayor", "precinct": "West", "revision": 1, "lower": 900, "upper": 1100}
+    {"type": "expected", "contest": "Mayor", "precinct": "East", "revision": 1, "lower": 1800, "upper": 2100}
+    {"type": "report", "contest": "Mayor", "precinct": "East", "revision": 1, "ballots": 1200, "votes": {"A": 700, "B": 500}}
+    {"type": "report", "contest": "Mayor", "precinct": "West", "revision": 1, "ballots": 1000, "votes": {"A": 600, "B": 400}, "final": true}
+    {"type": "report", "contest": "Mayor", "precinct": "East", "revision": 2, "ballots": 1900, "votes": {"A": 1050, "B": 850}}
+    {"type": "report", "contest": "Mayor", "precinct": "East", "revision": 3, "ballots": 2000, "votes": {"A": 1100, "B": 900}, "final": true}
+
+The desk sends the first three lines before the polls close. They say how many late mail ballots there may
+be, and how many ballots each precinct is expected to end with. The rest are the county's reports, which
+count those totals down, so the desk never has to retype an estimate.
+
+Here's the race after the first report:
+
+    head -n 4 demo/night.jsonl | tmp/callrace demo/night.json
+
+    Mayor: not ready to call
+      1,200 ballots counted, from 1 of 2 precincts.
+      1,520 to 2,050 outstanding. Calls allow for 2,400, and a margin of 0 votes.
+      That's raised for 1 precinct with 1,500 registered and no ballots counted.
+      Still to count in 2 precincts: West (900 to 1,100), East (600 to 900).
+      Candidate  Label      Votes  At most  Place
+      A          undecided    700    3,100  1 to 2
+      B          undecided    500    2,900  1 to 2
+      - A: Leads B by 200 for first place, and the outstanding ballots could decide it.
+      - B: Trails A by 200 for first place, and the outstanding ballots could decide it.
+
+"Calls allow for" is the number of uncounted ballots that a label has to survive. Here it's more than are
+outstanding, since nothing is in from West, and all of its voters may have voted. At the end of the night,
+A's lead is safe:
+
+    tmp/callrace demo/night.json demo/night.jsonl
+
+    Mayor: won
+      3,000 ballots counted, from 2 of 2 precincts.
+      20 to 50 outstanding. Calls allow for 50, and a margin of 0 votes.
+      Candidate  Label       Votes  At most  Place
+      A          elected     1,700    1,750  1
+      B          eliminated  1,300    1,350  2
+
+The call came a line earlier, as soon as the lead was more than calls allow for:
+
+| After line | Outstanding | Calls allow for | A leads by | Mayor |
+|-|-|-|-|-|
+| 3 | 2,720 to 3,250 | 4,500 | 0 | not ready to call |
+| 4 | 1,520 to 2,050 | 2,400 | 200 | not ready to call |
+| 5 | 620 to 950 | 950 | 400 | not ready to call |
+| 6 | 20 to 250 | 250 | 400 | won |
+| 7 | 20 to 50 | 50 | 400 | won |
+
+Labels come from the returns as they now stand. So a correction or a higher estimate can take a call back.
+
+A second demo has a majority rule, a contest for two seats, and a contest that's on hold. The first of
+these commands prints [demo/expected.txt](demo/expected.txt), and the second prints the same as JSON:
+
     tmp/callrace demo/setup.json demo/feed.jsonl
     tmp/callrace --json demo/setup.json < demo/feed.jsonl
 
-The first run prints [demo/expected.txt](demo/expected.txt), which begins:
+In JSON, a contest's `status` is `won`, `field_set` (everyone who advances is known), `runoff_certain`
+(but not who's in it), `undecided` or `held`.
 
-    Mayor: not ready to call
-      10,000 ballots counted, from 2 of 2 precincts.
-      300 to 500 outstanding. Calls allow for 550, and a margin of 53 votes.
-      Candidate  Label       Votes  At most  Place
-      Alvarez    undecided   4,950    5,500  1
-      Brooks     undecided   3,500    4,050  2
-      Chen       eliminated  1,470    2,020  3
-      - Alvarez: Needs 339 of the outstanding ballots to be sure of the threshold.
-      - Brooks: Alvarez could still win outright.
+The command exits with 0 if it printed labels, even for held contests, and with 3 if its output was lost.
+It prints no labels, and exits with 2, if any input can't be used. That includes a line that names an
+unknown contest, precinct or method.
 
-In JSON, a contest's `status` is `won`, `field_set` (everyone who advances is known),
-`runoff_certain` (but not who's in it), `undecided` or `held`. The command exits with 0 if it printed
-labels, even for held contests, with 2 if any input can't be used, and with 3 if output was lost.
-
-### The setup
-[demo/setup.json](demo/setup.json) has `margins`, and `contests` by name. A contest has:
+## The setup
+A setup, such as [demo/setup.json](demo/setup.json), has `margins`, and `contests` by name. A contest has
+these fields:
 
 | Field | Meaning |
 |-|-|
@@ -39,104 +99,38 @@ labels, even for held contests, with 2 if any input can't be used, and with 3 if
 | `methods` | The ways of voting. Each needs an estimate, even if it's zero |
 | `precincts` | By name, each with an optional number of `registered` voters |
 
-- `{"type": "plurality"}`: the leaders take the seats.
-- `{"type": "majority"}`: leaders with more than `percent` (50) take seats, or with exactly that if
-  `inclusive` is true. It's a share `of` the `"votes"` (all votes divided by `votes_per_ballot`, the
-  default) or the `"ballots"` (blanks included). For each seat that's left, the next
-  `advance_per_seat` (2) go to a runoff.
-- `{"type": "primary"}`: nobody is elected, and `advance_per_seat` (2) advance for each seat.
+- Under `{"type": "plurality"}`, the leaders take the seats.
+- Under `{"type": "majority"}`, leaders with more than `percent` (50) take seats, or with exactly that if
+  `inclusive` is true. It's a share `of` the `"votes"` (the default) or of the `"ballots"`, blanks included.
+  The votes are first divided by `votes_per_ballot`, so if that's 2, then 400 of 1,000 votes are a majority.
+  For each seat that's left, the next `advance_per_seat` (2) go to a runoff.
+- Under `{"type": "primary"}`, nobody is elected, and `advance_per_seat` (2) advance for each seat.
 
-Unless it's given, `turnout_percent` is 100 and every other margin is 0. Percentages have up to two
-decimal places, and the ballots or votes that they come to are rounded up.
+The margins are the newsroom's own caution. Unless it's given, `turnout_percent` is 100 and every other
+margin is 0. Percentages have up to two decimal places, and the ballots or votes that they come to are
+rounded up.
 
 | Margin | Meaning |
 |-|-|
-| `extra_ballots`, `extra_percent` | Both are added to the sum of the upper estimates and the upper remainders |
+| `extra_ballots`, `extra_percent` | Both are added to the most ballots that are [outstanding](#outstanding-ballots) |
 | `lead_votes`, `lead_percent` | The larger is the margin. Even at worst, the gap to a rival has to exceed it, and a total that's off by that much has to stay on its side of the threshold. The percentage is of the most ballots that the contest could end with |
-| `turnout_percent` | The highest turnout to allow for in empty precincts |
+| `turnout_percent` | The highest turnout to allow for in [empty precincts](#empty-precincts-and-the-floor) |
 
-A precinct is *empty* while it has `registered` above 0, no ballots counted and no final report. A report
-that's [turnout only](#turnout-before-votes) leaves it empty.
+## The feed
+There are four types of line, and the night above has the first three.
 
-The *floor* goes by precinct. Take each one's upper [remainder](#expected-totals), or 0 if it has none. If
-it's empty, take `turnout_percent` of its registered voters instead, where that's larger. The floor is the
-sum, rounded up once. Calls allow for the floor, or for the upper estimates and remainders with both
-extras, whichever is larger. What's shown as outstanding has neither the floor nor the extras. When the
-floor is strictly larger, the text says why:
+- A `report` is a precinct's whole count so far. It has `"final": true` when the precinct has finished
+  counting, and a higher revision can reopen it.
+- An `estimate` gives limits on one voting method's outstanding ballots.
+- An `expected` line gives limits on a precinct's *expected total*, which is all the ballots that its
+  report will end with, counted yet or not. Its revisions are separate from those of the reports.
+- A `finished` line says that a report is final, as the next section describes.
 
-      0 to 1 outstanding. Calls allow for 90,000, and a margin of 0 votes.
-      That's raised for 1 precinct with 90,000 registered and no ballots counted.
-
-The `allowance`, in JSON and in the library, then has `raised_for`, with the names of all the empty
-`precincts` in the setup's order, and the sum of their `registered` voters.
-
-### The feed
-Each line is a precinct's whole count so far, an estimate of one method's outstanding ballots, a
-precinct's [expected total](#expected-totals), or word that it has [finished](#finished-precincts):
+The highest `revision` counts, wherever it comes in the feed. A correction replaces the earlier figures
+outright, and doesn't hold the contest. Add these two lines to demo/feed.jsonl, and Hale is elected:
 
     {"type": "report", "contest": "Sheriff", "precinct": "South", "revision": 2, "ballots": 4000, "votes": {"Hale": 2600, "Ito": 1400}}
     {"type": "estimate", "contest": "Sheriff", "method": "mail", "revision": 2, "lower": 0, "upper": 40}
-
-The highest `revision` counts, wherever it comes in the feed. Add these two lines to the demo's feed,
-and Hale is elected. A contest is held, with every candidate undecided, while:
-
-- a method has no estimate, or its lower limit is above its upper one
-- two different reports, estimates or expected totals share the highest revision, unless they're reports
-  that differ only in `final`, and that revision is marked finished
-- a report leaves out a candidate, names an unknown one, has more votes than its ballots can hold, or
-  has more ballots than registered voters
-- an expected total's lower limit is above its upper one, or above the precinct's registered voters,
-  even if the report is final
-- a precinct is over its expected total, and has no figure for registered voters
-- a report is final with fewer ballots than the lower limit of its expected total
-- a precinct hasn't reported and has no expected total, though every method's upper estimate is zero
-- the count, the lower estimates and the lower remainders exceed the contest's registered voters, if
-  all of those are known.
-
-### Expected totals
-A precinct's *expected total* is all the ballots that its report will end with, counted yet or not.
-Give it once, and the reports count it down. Its revisions are separate from theirs. A report has
-`"final": true` when the precinct has finished counting, and a higher revision can reopen it.
-
-| The count of ballots in its report, or 0 with none | A precinct's *remainder* |
-|-|-|
-| is final | Nothing, even above the upper limit |
-| is at or below the upper limit | Each limit less the count, and never below 0. Registration doesn't cut it |
-| is above it, so the precinct is *over* | From 0 to its registered voters less the count |
-
-A remainder also has any ballots that are [turnout only](#turnout-before-votes). The remainders are added
-to the methods' estimates, and that sum is shown as outstanding. Every method still needs an estimate,
-and nothing cuts it. So **it need only cover the ballots that no report or expected total includes,**
-such as late mail, and it can be zero.
-
-[demo/night.jsonl](demo/night.jsonl) is a night that's run this way. The desk sends the first three
-lines before the polls close, and retypes nothing:
-
-    {"type": "estimate", "contest": "Mayor", "method": "mail", "revision": 1, "lower": 20, "upper": 50}
-    {"type": "expected", "contest": "Mayor", "precinct": "West", "revision": 1, "lower": 900, "upper": 1100}
-    {"type": "expected", "contest": "Mayor", "precinct": "East", "revision": 1, "lower": 1800, "upper": 2100}
-    {"type": "report", "contest": "Mayor", "precinct": "East", "revision": 1, "ballots": 1200, "votes": {"A": 700, "B": 500}}
-    {"type": "report", "contest": "Mayor", "precinct": "West", "revision": 1, "ballots": 1000, "votes": {"A": 600, "B": 400}, "final": true}
-    {"type": "report", "contest": "Mayor", "precinct": "East", "revision": 2, "ballots": 1900, "votes": {"A": 1050, "B": 850}}
-    {"type": "report", "contest": "Mayor", "precinct": "East", "revision": 3, "ballots": 2000, "votes": {"A": 1100, "B": 900}, "final": true}
-
-| After line | Outstanding | Calls allow for | A leads by | Mayor |
-|-|-|-|-|-|
-| 3 | 2,720 to 3,250 | 4,500, the floor | 0 | not ready to call |
-| 4 | 1,520 to 2,050 | 2,400, the floor | 200 | not ready to call |
-| 5 | 620 to 950 | 950 | 400 | not ready to call |
-| 6 | 20 to 250 | 250 | 400 | won |
-| 7 | 20 to 50 | 50 | 400 | won |
-
-`head -n 4 demo/night.jsonl | tmp/callrace demo/night.json` says where the ballots are:
-
-      1,520 to 2,050 outstanding. Calls allow for 2,400, and a margin of 0 votes.
-      That's raised for 1 precinct with 1,500 registered and no ballots counted.
-      Still to count in 2 precincts: West (900 to 1,100), East (600 to 900).
-
-That's the precincts whose upper remainder is above 0, largest first, with ties in the setup's order.
-The text names three at most. The `allowance` has them all as `remaining`, each with its `precinct`,
-`lower`, `upper` and `over`. If there are none, JSON leaves it out, and the library's list is empty.
 
 ### Finished precincts
 If a county's reports don't say that they're final, the desk can say so, without retyping one. All four
@@ -154,14 +148,70 @@ feed, even before its report.
 Copies of the marked revision agree if they differ only in `final`, so the county can confirm a finished
 report by sending it again as final. The line settles no other difference.
 
+### Contests on hold
+A contest is held, with every candidate undecided, while any of these is true:
+
+- A method has no estimate, or its lower limit is above its upper one.
+- Two different reports, estimates or expected totals share the highest revision, unless they're reports
+  that differ only in `final`, and that revision is marked finished.
+- A report leaves out a candidate, names an unknown one, has more votes than its ballots can hold, or
+  has more ballots than registered voters.
+- An expected total's lower limit is above its upper one, or above the precinct's registered voters,
+  even if the report is final.
+- A report that isn't final is above the upper limit of its expected total, and the precinct has no figure
+  for registered voters.
+- A report is final with fewer ballots than the lower limit of its expected total.
+- A precinct hasn't reported and has no expected total, though every method's upper estimate is zero.
+- The ballots counted and the fewest that are outstanding exceed the contest's registered voters, if all
+  of those are known.
+
+## How many ballots calls allow for
+Each of these sections builds on the ones before it.
+
 ### Turnout before votes
 A current report is *turnout only* if it isn't final, and has ballots but no vote for anyone. Its ballots
-are left out of the ballots counted, and are added to both limits of the precinct's remainder. With no
-expected total, they're its whole remainder, and it isn't over. So if East expects 1,800 to 2,100, and
-reports 2,000 ballots with no votes, it has 2,000 to 2,100 still to count.
+are left out of the ballots counted, since their votes are still to come. The precinct counts as
+reporting, and the holds go by all of the report's ballots. Once the report is final or marked finished,
+its ballots are counted as blanks.
 
-The precinct counts as reporting, and the holds go by all of the report's ballots, as does being over.
-Once the report is final or marked finished, its ballots are counted as blanks.
+### Remainders
+A precinct's *remainder* is the ballots that it has still to count. If it has an expected total, the
+remainder goes by all of the ballots in its report, or by 0 if it has no report:
+
+| The count of ballots | The remainder |
+|-|-|
+| is final | Nothing, even above the upper limit |
+| is at or below the upper limit | Each limit less the count, and never below 0. Registration doesn't cut it |
+| is above it, so the precinct is *over* | From 0 to its registered voters less the count |
+
+Any ballots that are turnout only are added to both limits. So if East expects 1,800 to 2,100, and reports
+2,000 ballots with no votes, it has 2,000 to 2,100 still to count. With no expected total, those ballots
+are the whole remainder, and the precinct isn't over.
+
+"Still to count" lists the precincts whose upper remainder is above 0, largest first, with ties in the
+setup's order. The text names three at most. The `allowance`, in JSON and in the library, has them all as
+`remaining`, each with its `precinct`, `lower`, `upper` and `over`. If there are none, JSON leaves it out,
+and the library's list is empty.
+
+### Outstanding ballots
+The *outstanding* ballots are the sum of the methods' estimates and the precincts' remainders. Every method
+needs an estimate, and **it need only cover the ballots that no report or expected total includes,** such
+as late mail. It can be zero. It stands until the desk replaces it, and nothing else cuts it, so a stale
+one delays a call.
+
+### Empty precincts and the floor
+A precinct is *empty* while it has `registered` above 0, no ballots counted and no final report. So it
+stays empty with an expected total or a report that's turnout only, and a correction can empty it again.
+
+The *floor* guards against estimates that leave such precincts out. Take each precinct's upper remainder,
+or 0 if it has none. If it's empty, take `turnout_percent` of its registered voters instead, where that's
+larger. The floor is the sum, rounded up once. After the night's fourth line, it's East's 900 ballots and
+West's 1,500 voters, or 2,400.
+
+**Calls allow for the most outstanding ballots with both extras, or for the floor, whichever is larger.**
+What's shown as outstanding has neither the floor nor the extras. When the floor is strictly larger, the
+text says "That's raised for" the empty precincts. The `allowance` then has `raised_for`, with the names of
+all the empty `precincts` in the setup's order, and the sum of their `registered` voters.
 
 ## The library
 In your own project, run `stet add DIR newsroom/callrace`, where DIR is this folder, and write
@@ -173,15 +223,28 @@ does. `add_expected` gives it a precinct's expected total. A `Report` may be `fi
 feed's updates, which `read_setup` and `read_update` get from JSON. Holds and obstacles come back as
 data, and print as sentences.
 
-## What's proved
+## What's proved, and what's only tested
+In short, these things are proved for every contest and every feed:
+
+- No label or status can be overturned by the ballots that calls allow for, and a possible tie at the
+  deciding place stays undecided.
+- A winner is named as soon as that's safe.
+- The totals are exact, and a correction replaces the earlier report, in whatever order they arrive.
+- A contest is held just when its returns have one of the faults that are listed above. In any other,
+  every undecided candidate comes with a reason.
+
+It's only tested that the other calls come promptly, that the right reasons and holds are listed, and that
+the input is read and the output is written correctly. **Nothing proves that the real count stays within
+the ballots that calls allow for.** See [Limits](#limits).
+
+### What's proved, in full
 The proofs run from the setup and the updates, once they've been read, to the assessments that are
 about to be printed.
 
 An *ending* is any way that the count could finish, with no more new ballots than "Calls allow for".
 A tie may go either way, and so may a gap to a rival or to the threshold that's within the margin.
-**Nothing proves that the real count stays within that many ballots.** See [Limits](#limits).
 
-**The calls** (src/published.stet, src/guarantees.stet)
+These claims about **the calls** are in src/published.stet and src/guarantees.stet.
 - The label beside a name is undecided, or else it's what happens to that candidate in every ending.
   So a possible tie at the deciding place is undecided, and there are never more winners than seats.
 - No label can be overturned by the ballots that were reported without votes, and all those that would
@@ -197,14 +260,14 @@ A tie may go either way, and so may a gap to a rival or to the threshold that's 
   for a runoff. It's `won` or `field_set` as soon as nobody is undecided.
 - A candidate finishes within the places and the votes that are shown.
 
-**The figures behind them** (src/assessment.stet, src/returns.stet, src/holds.stet, src/desk.stet,
-src/arrival.stet)
+These, about **the figures behind the calls,** are in src/assessment.stet, src/returns.stet and its parts in
+src/returns/, src/sent.stet, src/latest.stet, src/holds.stet, src/desk.stet and src/arrival.stet.
 - Every candidate is listed once. Their votes, and the count of ballots, are the exact sums of the
   current reports of the contest's precincts. The count leaves out ballots that are turnout only.
 - The outstanding ballots are the exact sum of the methods' estimates and the precincts'
-  [remainders](#expected-totals).
+  [remainders](#remainders).
 - Calls allow for the most outstanding ballots plus both extras, or for the floor if that's larger.
-  That figure and the margin are exactly as [the setup](#the-setup) describes.
+  That figure and the margin are exactly as this page describes.
 - Unless the contest is held, `remaining` has each precinct whose upper remainder is above 0 once, with
   its own figures, and the largest first.
 - Unless the contest is held, `raised_for` is there if and only if the floor is strictly larger. It has
@@ -212,7 +275,7 @@ src/arrival.stet)
 - The order of a contest's lines makes no difference to its votes, ballots, outstanding ballots, empty
   precincts or floor.
 - A contest is held, with everyone undecided, if and only if it has one of the faults that are listed
-  under [The feed](#the-feed).
+  under [Contests on hold](#contests-on-hold).
 - An update changes only the precinct or method that it names, in the contest that it names. It's
   refused if and only if the setup has no such name, and then it changes nothing.
 - A higher revision replaces a report, an estimate or an expected total, a lower one changes nothing,
@@ -222,11 +285,11 @@ src/arrival.stet)
   came first. It changes no other report. The votes, ballots, outstanding ballots, empty precincts and
   floor are the same as if every copy of that revision had been sent as final.
 
-**The explanations** (src/obstacles.stet)
+These, about **the explanations,** are in src/obstacles.stet.
 - Unless the contest is held, every undecided candidate has a reason, and nobody else does.
-- "Needs 339 of the outstanding ballots" is exact: gaining 339 clears the threshold and the margin in
-  every ending, and gaining 338 doesn't. That's 339 of the ballots that calls allow for, which can be
-  more than are shown as outstanding.
+- A reason such as "Needs 339 of the outstanding ballots" is exact. Gaining 339 clears the threshold and
+  the margin in every ending, and gaining 338 doesn't. That's 339 of the ballots that calls allow for, which
+  can be more than are shown as outstanding.
 - Whoever "may still meet the threshold" wins a seat in some ending. Calls allow for some ballots, and
   not even all of them would make it sure.
 - "Too close to the threshold" is said only when calls allow for 0 ballots, of a candidate who wins a
@@ -238,9 +301,9 @@ These cover the runs that finish. Sums are checked against overflow as the progr
 10^18 would stop it before it prints. What counts as winning is defined by `outcome` in
 src/guarantees.stet, so read that against your state's law.
 
-## What's only tested
+### What's only tested, in full
 Labels, statuses and reasons are compared with a model that casts every possible ballot in small
-counts, and so is the command's JSON for generated feeds.
+counts, and so is the command's JSON for generated feeds. Tests are all that check these things:
 
 - That calls other than "elected" come as soon as they safely can. **Under a majority rule these can be
   late,** while calls allow for any more ballots:
@@ -256,10 +319,13 @@ counts, and so is the command's JSON for generated feeds.
 - The count of precincts reporting, and that candidates with equal votes, and precincts with equal
   upper remainders, keep the setup's order.
 - Reading, wording and writing, the margins' defaults and the exit codes. The ranges of numbers are
-  checked as they're read. test/large.py runs 200,000 precincts with a correction for each, as many
-  with all but one empty, as many with expected totals, as many marked finished, as many with their
-  turnout first, and a ballot of 2,000 candidates. test/as_a_dependency.py adds the library to another
-  project, and calls it there.
+  checked as they're read.
+
+test/large.py runs 200,000 precincts with a correction for each, as many with all but one empty, as many
+with expected totals, as many marked finished, as many with their turnout first, and a ballot of 2,000
+candidates. test/as_a_dependency.py adds the library to another project, and calls it there.
+
+To check all of this yourself, run `stet prove --thorough`, and then `stet test --thorough --scripts`.
 
 ## Limits
 - **Beyond the floor, every call rests on the upper estimates and the expected upper limits.** Nothing

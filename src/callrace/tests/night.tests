@@ -5,6 +5,18 @@ import ./races { field, outstanding_line }
 
 const night_setup: Str = embed "../../../demo/night.json"
 const night_feed: Str = embed "../../../demo/night.jsonl"
+const readme: Str = embed "../../../README.md"
+
+test "the README shows just what its night prints" with scenarios {
+  (lines, command) = each(
+    (4, "head -n 4 demo/night.jsonl | tmp/callrace demo/night.json"),
+    (7, "tmp/callrace demo/night.json demo/night.jsonl"),
+  )
+  with_files(night_setup, night_feed.lines()[..lines].join("\n"), () => {
+    printed = run_command("setup feed").stdout.lines().map(line => "    {line}\n").join("")
+    expect readme.contains("    {command}\n\n{printed}\n")
+  })
+}
 
 test "the README's night is called with no estimate retyped" with scenarios {
   (lines, headline, outstanding) = each(
