@@ -179,9 +179,11 @@ pub fn Returns.add_estimate(edit self, method: Str, revision: Count, estimate: E
   claim every name: Text { identical(@sent_report(name), (old self).sent_report(name)) }
   claim every precinct: Text { @expected(precinct) == (old self).expected(precinct) }
 
-  // A generic lemma is proved only for the types that it's used with. These uses have both proved
-  // for an Estimate, which is also what an expected total is.
+  // A generic lemma is proved only for the types that it's used with. This use has it proved for
+  // an Estimate, which is also what an expected total is.
   proof a_repeat_is_ignored(@estimate(method), revision, estimate)
+
+  // So does this, for any two of them.
   proof order_is_ignored(@estimate(method), (revision, estimate), (revision, estimate))
 
   if not @contest.methods.has(method) { fail Unknown.method(method) }
